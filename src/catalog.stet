@@ -1,0 +1,80 @@
+// What a volume holds: its sites, their files, and the map that says where each file's blocks are.
+//
+// The files are laid end to end, in order, each rounded up to whole blocks. A *position* counts
+// blocks along that line, and the map gives the volume's block for each position. Merging only ever
+// changes the map.
+import bytes { Bytes }
+
+pub const block_size = 4096
+
+// Blocks and positions are numbered in 32 bits, which leaves one number over to mean "none".
+pub const max_blocks = 0xffff_ffff
+
+pub type Block = u32
+pub type FileSize = Int where 0 <= it <= max_blocks * block_size
+
+pub data File { path: Text, size: FileSize }
+pub data Site { name: Text, files: List<File> }
+pub data Catalog { sites: List<Site>, map: List<Block>, block_count: Size }
+
+// The positions of one file, or of one site.
+pub data Span { start: Size, end: Size } where start <= end
+
+// Blocks that lie side by side on the volume, and so can be read in one go.
+pub data Extent { first: Block, count: u32 }
+
+pub fn Span.size(self) -> Size { @end - @start }
+
+pub fn File.block_count(self) -> Size { @size.ceil_div(block_size) }
+
+pub fn Site.block_count(self) -> Size { @files.sum(file => file.block_count()) }
+
+pub fn Catalog.each_file<E>(self, visit: fn(Site, File, Span) fails E) fails E {
+  var start = 0
+  for site in @sites {
+    for file in site.files {
+      end = start + file.block_count()
+      visit(site, file, Span { start, end })
+      start = end
+    }
+  }
+}
+
+pub fn extents(blocks: [Block]) -> List<Extent> {
+  var found = List<Extent>(), start = 0
+  for end in 1..=blocks.size {
+    if end < blocks.size and follows(blocks[end - 1], blocks[end]) { continue }
+    found.push(Extent { first: blocks[start], count: u32(end - start) })
+    start = end
+  }
+
+  found
+}
+
+fn follows(previous: Block, next: Block) -> Bool { Int(previous) + 1 == Int(next) }
+
+// A catalog as it's saved, with its map shortened to extents.
+data Saved { sites: List<Site>, extents: List<Extent> }
+Saved is Bytes { is_saved = true }
+
+pub fn Catalog.encode(self) -> List<u8> {
+  bytes.encode(Saved { sites: @sites, extents: extents(@map) })
+}
+
+// Returns none unless the map has a block of the volume for each position, and no more.
+pub fn decode(encoded: [u8], block_count: Size) -> Catalog? {
+  Saved { sites, extents: saved_extents } = try bytes.try_decode<Saved>(encoded)
+  positions = sites.sum(site => site.block_count())
+  if positions > max_blocks or block_count > max_blocks { return none }
+  if saved_extents.sum(extent => Int(extent.count)) != positions { return none }
+
+  var map = List<Block>()
+  map.reserve(positions)
+  for extent in saved_extents {
+    end = Int(extent.first) + Int(extent.count)
+    if end > block_count { return none }
+    for block in Int(extent.first)..end { map.push(u32(block)) }
+  }
+
+  Catalog { sites, map, block_count }
+}
