@@ -1,3 +1,37 @@
-// runmerge finds repeated runs of blocks in a simulated hosting volume, and shares them.
+// The command line, and the messages for what can go wrong.
+import cli
+import io
+import system
+import ./inspect
+import ./pack
+import ./volume
 
-fn main() {}
+// Finds repeated runs of blocks in a simulated hosting volume, and shares them.
+type Command =
+  // make a volume from a folder with a folder for each site
+  | pack(volume: cli.File, sites: cli.File)
+  | cat(volume: cli.File, file: Text)  // print a file, named as SITE/PATH
+
+Command is cli.Cli
+
+fn run(command: Command) {
+  match command {
+    :pack(image, sites) => pack.pack(sites.path(), image.path())
+    :cat(image, name) => inspect.print_file(volume.open_to_read(image.path()), name)
+  }
+}
+
+fn main() -> u8 {
+  command = cli.read<Command>("runmerge") catch e { return cli.report(e) }
+  run(command) catch e {
+    message = match e {
+      io.Error(failure) => "{failure}"
+      volume.Fault(fault) => "the volume can't be used: {fault.message}"
+      inspect.NoSuchFile(missing) => "the volume has no file {missing.name}"
+    }
+
+    return io.report(1, "runmerge: {system.unquoted_line(message)}")
+  }
+
+  0
+}

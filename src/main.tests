@@ -1,0 +1,75 @@
+// These tests run the real main on a simulated machine.
+import server/scenarios {
+  CommandResult, check_concurrent, read_file_bytes, run_command, write_file,
+}
+
+// Returns a file's contents, with a whole block for each letter.
+fn blocks(letters: Str) -> Text {
+  var contents = ""
+  for letter in letters.chars { contents.add("{letter}".repeat(4096)) }
+  contents
+}
+
+// Runs a scene on a machine where these files, named as SITE/PATH, are packed in the volume `v`.
+fn with_volume(files: [(Str, Text)], scene: fn()) {
+  scenarios.run(main, autostart: false, () => {
+    for (name, contents) in files { write_file("sites/{name}", contents) }
+    expect run_command("pack v sites") == CommandResult {}
+    scene()
+  })
+}
+
+fn expect_contents(files: [(Str, Text)]) {
+  for (name, contents) in files {
+    expect run_command("cat v {name}") == CommandResult { stdout: contents }
+  }
+}
+
+fn failure(message: Str) -> CommandResult {
+  CommandResult { exit_code: 1, stderr: "runmerge: {message}\n" }
+}
+
+test "packed files read back, whatever their size" with scenarios {
+  files = [
+    ("a.ie/empty", ""),
+    ("a.ie/deep/er/short", "hello"),
+    ("a.ie/exact", blocks("ab")),
+    ("b.ie/long", blocks("abcdefg".repeat(10)) + "tail"),
+  ]
+
+  with_volume(files, () => {
+    expect_contents(files)
+    expect run_command("cat v b.ie/exact") == failure("the volume has no file b.ie/exact")
+    expect run_command("cat v a.ie") == failure("the volume has no file a.ie")
+  })
+}
+
+test "pack names what it skips, and never replaces a file" with scenarios {
+  with_volume([("a.ie/f", "one")], () => {
+    write_file("sites/loose", "two")
+    skipped = "runmerge: skipped loose: it isn't in a site's folder\n"
+    expect run_command("pack w sites") == CommandResult { stderr: skipped }
+
+    write_file("other/a.ie/f", "three")
+    expect run_command("pack v other") == failure("\"v\": it already exists")
+    expect_contents([("a.ie/f", "one")])
+  })
+}
+
+test "a damaged volume is refused" with scenarios {
+  with_volume([("a.ie/f", "one")], () => {
+    var image = read_file_bytes("v") else panic("it was just packed")
+    write_file("short", image[..image.size - 1])
+    write_file("text", "hello")
+    image[image.size - 1] ^= 1
+    write_file("flipped", image)
+
+    for (name, reason) in [
+      ("short", "it has been cut short"),
+      ("text", "it isn't a volume, or was never finished"),
+      ("flipped", "its catalog is damaged"),
+    ] {
+      expect run_command("cat {name} a.ie/f") == failure("the volume can't be used: {reason}")
+    }
+  })
+}

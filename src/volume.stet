@@ -1,0 +1,157 @@
+// The image file that simulates a volume:
+//
+//   4 KiB     header 0
+//   4 KiB     header 1
+//   n x 4 KiB the blocks
+//   the rest  the catalog, wherever the header says
+//
+// The sound header with the higher generation is the live one.
+import crc
+import file_changes
+import io
+import ./catalog { Block, Catalog, block_size, max_blocks }
+
+const magic = "RUNMRG01"
+const header_size = 44
+const first_block_at = 2 * block_size
+
+// The most blocks that are read in one call, so that they're still in the cache when they're used.
+pub const blocks_per_read = 64
+
+pub table Fault | message: Str {
+  not_a_volume  | "it isn't a volume, or was never finished"
+  bad_catalog   | "its catalog is damaged"
+  truncated     | "it has been cut short"
+  too_large     | "a volume holds less than 16 TiB"
+}
+
+type Offset = Int where 0 <= it <= 1 << 56
+
+// On disk these are little-endian, between the magic and a CRC-32C of all that comes before it.
+data Header {
+  generation: Offset,
+  block_count: u32,
+  catalog_at: Offset,
+  catalog_size: Offset,
+  catalog_checksum: u32,
+} where catalog_at >= offset_of(block_count)
+
+fn offset_of(block: u32) -> Offset { first_block_at + Int(block) * block_size }
+
+fn Header.offset(self) -> Offset { @generation % 2 * block_size }
+
+fn Header.encode(self) -> List<u8> {
+  var encoded = copy magic.bytes
+  encoded.put_le64(u64(@generation))
+  encoded.put_le32(@block_count)
+  encoded.put_le64(u64(@catalog_at))
+  encoded.put_le64(u64(@catalog_size))
+  encoded.put_le32(@catalog_checksum)
+  encoded.put_le32(crc.crc32c(0, encoded))
+  encoded
+}
+
+fn decode_header(encoded: [u8]) -> Header? {
+  if not encoded.starts_with(magic) { return none }
+  if try encoded.le32(40) != crc.crc32c(0, encoded[..40]) { return none }
+  block_count = try encoded.le32(16)
+  catalog_at = try Offset.of(try encoded.le64(20))
+  if catalog_at < offset_of(block_count) { return none }
+  Header {
+    generation: try Offset.of(try encoded.le64(8)),
+    block_count,
+    catalog_at,
+    catalog_size: try Offset.of(try encoded.le64(28)),
+    catalog_checksum: try encoded.le32(36),
+  }
+}
+
+// Writes a catalog and then the header that points to it, so that a crash can't leave a header
+// without its catalog.
+fn publish(image: io.File, header: Header, encoded_catalog: [u8]) {
+  image.write_at(header.catalog_at, encoded_catalog)
+  image.sync()
+  image.write_at(header.offset(), header.encode())
+  image.sync()
+}
+
+// Makes a volume, and fails if the name is taken. `fill` passes on the blocks' bytes, in order, and
+// returns the catalog.
+pub fn create<E>(path: Path, fill: fn(fn([u8]) fails io.Error) -> Catalog fails E | io.Error) {
+  image = io.create_new(path, replacing: none)
+  {
+    image.lock()
+    write_new(image, fill)
+    io.sync_parent(path)
+  } catch e {
+    io.remove(path)
+    fail e
+  }
+}
+
+fn write_new<E>(image: io.File, fill: fn(fn([u8]) fails io.Error) -> Catalog fails E | io.Error) {
+  var made = Catalog { sites: [], map: [], block_count: 0 }
+  file_changes.write_from(image, 0, (edit writer) => {
+    writer.add([u8(0); first_block_at])
+    made = fill(bytes => writer.add(bytes))
+  })
+
+  encoded = made.encode()
+  header = Header {
+    generation: 0,
+    block_count: u32(made.block_count),
+    catalog_at: offset_of(u32(made.block_count)),
+    catalog_size: encoded.size,
+    catalog_checksum: crc.crc32c(0, encoded),
+  }
+
+  publish(image, header, encoded)
+}
+
+// An open volume, which is locked until it's dropped.
+pub type Volume { image: io.File, header: Header, pub readonly catalog: Catalog }
+
+pub fn open_to_read(path: Path) -> Volume {
+  image = io.open(path)
+  image.lock(shared: true)
+  load(image)
+}
+
+fn load(take image: io.File) -> Volume {
+  var headers = List<Header>()
+  for at in [0, block_size] {
+    if decode_header(image.read_exact(at, header_size) else []) is some(sound) {
+      headers.push(sound)
+    }
+  }
+
+  header = headers.max_by(sound => sound.generation) else fail Fault.not_a_volume
+  if header.catalog_at + header.catalog_size > image.size() { fail Fault.truncated }
+  encoded = image.read_exact(header.catalog_at, header.catalog_size) else fail Fault.truncated
+  if crc.crc32c(0, encoded) != header.catalog_checksum { fail Fault.bad_catalog }
+  decoded = catalog.decode(encoded, header.block_count) else fail Fault.bad_catalog
+  Volume { image, header, catalog: decoded }
+}
+
+pub fn Volume.read_blocks(self, first: Block, count: Size) -> List<u8> {
+  require Int(first) + count <= @header.block_count
+
+  @image.read_exact(offset_of(first), count * block_size) else fail Fault.truncated
+}
+
+// Passes on the bytes of a file, a piece at a time.
+pub fn Volume.read_file<E>(
+  self,
+  file: catalog.File,
+  span: catalog.Span,
+  add: fn([u8]) fails E | io.Error | Fault,
+) {
+  var left: Int = file.size
+  for piece in @catalog.map[span.start..span.end].chunks(blocks_per_read) {
+    for extent in catalog.extents(piece) {
+      bytes = @read_blocks(extent.first, extent.count)
+      add(bytes.first_items(left))
+      left -= bytes.size
+    }
+  }
+}
