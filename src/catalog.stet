@@ -40,6 +40,13 @@ pub fn Catalog.each_file<E>(self, visit: fn(Site, File, Span) fails E) fails E {
   }
 }
 
+// The number of separate reads that it takes to read every file, which measures fragmentation.
+pub fn Catalog.extent_count(self) -> Size {
+  var count = 0
+  @each_file((_, _, span) => count += count_extents(@map[span.start..span.end]))
+  count
+}
+
 pub fn extents(blocks: [Block]) -> List<Extent> {
   var found = List<Extent>(), start = 0
   for end in 1..=blocks.size {
@@ -51,7 +58,13 @@ pub fn extents(blocks: [Block]) -> List<Extent> {
   found
 }
 
-fn follows(previous: Block, next: Block) -> Bool { Int(previous) + 1 == Int(next) }
+pub fn count_extents(blocks: [Block]) -> Size {
+  var count = min(blocks.size, 1)
+  for at in 1..blocks.size { count += Int(not follows(blocks[at - 1], blocks[at])) }
+  count
+}
+
+pub fn follows(previous: Block, next: Block) -> Bool { Int(previous) + 1 == Int(next) }
 
 // A catalog as it's saved, with its map shortened to extents.
 data Saved { sites: List<Site>, extents: List<Extent> }

@@ -16,6 +16,11 @@ test "each file is rounded up to whole blocks" {
 
 type SmallBlock = u32 where it < 6
 
+test "extents are counted as they're listed" (small: List<SmallBlock>) {
+  blocks = small.map(block => u32(block))
+  expect count_extents(blocks) == extents(blocks).size
+}
+
 test "a catalog reads back as it was written" (blocks: List<SmallBlock>) {
   catalog = Catalog {
     sites: one_site([0, blocks.size * block_size]),

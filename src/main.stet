@@ -10,6 +10,9 @@ import ./volume
 type Command =
   // make a volume from a folder with a folder for each site
   | pack(volume: cli.File, sites: cli.File)
+  | status(volume: cli.File)           // count the used and free blocks
+  | list(volume: cli.File)             // list each file's size and blocks
+  | sums(volume: cli.File)             // print each file's SHA-256
   | cat(volume: cli.File, file: Text)  // print a file, named as SITE/PATH
 
 Command is cli.Cli
@@ -17,6 +20,9 @@ Command is cli.Cli
 fn run(command: Command) {
   match command {
     :pack(image, sites) => pack.pack(sites.path(), image.path())
+    :status(image) => io.write_stdout(inspect.status(volume.open_to_read(image.path()).catalog))
+    :list(image) => inspect.print_files(volume.open_to_read(image.path()).catalog)
+    :sums(image) => inspect.print_sums(volume.open_to_read(image.path()))
     :cat(image, name) => inspect.print_file(volume.open_to_read(image.path()), name)
   }
 }

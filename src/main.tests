@@ -73,3 +73,23 @@ test "a damaged volume is refused" with scenarios {
     }
   })
 }
+
+test "status, list and sums describe a volume" with scenarios {
+  with_volume([("a.ie/f", blocks("ab") + "c"), ("b.ie/g", "")], () => {
+    expect run_command("status v").stdout == """
+      Sites:     2
+      Files:     2
+      Extents:   1
+      Contents:  3 blocks (12.0 KiB)
+      Used:      3 blocks (12.0 KiB)
+      Free:      0 blocks (0 B)
+
+      """
+    expect run_command("list v").stdout == "a.ie/f\t8193\t0-2\nb.ie/g\t0\t\n"
+    expect run_command("sums v").stdout == """
+      9fda7335478fcdf096fc37da3300545a8bf1d0ed6db8b04d33089821d53b75ab  a.ie/f
+      e3b0c44298fc1c149afbf4c8996fb92427ae41e4649b934ca495991b7852b855  b.ie/g
+
+      """
+  })
+}
