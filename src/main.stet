@@ -4,22 +4,31 @@ import io
 import system
 import ./inspect
 import ./pack
+import ./sample
 import ./volume
 
 // Finds repeated runs of blocks in a simulated hosting volume, and shares them.
 type Command =
   // make a volume from a folder with a folder for each site
   | pack(volume: cli.File, sites: cli.File)
-  | status(volume: cli.File)           // count the used and free blocks
-  | list(volume: cli.File)             // list each file's size and blocks
-  | sums(volume: cli.File)             // print each file's SHA-256
-  | cat(volume: cli.File, file: Text)  // print a file, named as SITE/PATH
+  | generate(volume: cli.File, Generate)  // make a volume of made-up sites
+  | status(volume: cli.File)              // count the used and free blocks
+  | list(volume: cli.File)                // list each file's size and blocks
+  | sums(volume: cli.File)                // print each file's SHA-256
+  | cat(volume: cli.File, file: Text)     // print a file, named as SITE/PATH
+
+data Generate {
+  sites: u32 = 300,  // how many sites, of about 13 MiB each
+  seed: u64 = 1,     // the same seed gives the same volume
+}
 
 Command is cli.Cli
+Generate is cli.Cli { sites as "--sites N", seed as "--seed N" }
 
 fn run(command: Command) {
   match command {
     :pack(image, sites) => pack.pack(sites.path(), image.path())
+    :generate(image, options) => sample.generate(image.path(), options.sites, options.seed)
     :status(image) => io.write_stdout(inspect.status(volume.open_to_read(image.path()).catalog))
     :list(image) => inspect.print_files(volume.open_to_read(image.path()).catalog)
     :sums(image) => inspect.print_sums(volume.open_to_read(image.path()))
