@@ -9,6 +9,7 @@ pub const block_size = 4096
 
 // Blocks and positions are numbered in 32 bits, which leaves one number over to mean "none".
 pub const max_blocks = 0xffff_ffff
+pub const no_block: Block = 0xffff_ffff
 
 pub type Block = u32
 pub type FileSize = Int where 0 <= it <= max_blocks * block_size
