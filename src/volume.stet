@@ -133,10 +133,18 @@ fn load(take image: io.File) -> Volume {
   Volume { image, header, catalog: decoded }
 }
 
-pub fn Volume.read_blocks(self, first: Block, count: Size) -> List<u8> {
-  require Int(first) + count <= @header.block_count
+// Returns these blocks' bytes, one after another.
+pub fn Volume.read_blocks(self, blocks: [Block]) -> List<u8> {
+  var bytes = List<u8>()
+  for extent in catalog.extents(blocks) {
+    size = Int(extent.count) * block_size
+    more = @image.read_exact(offset_of(extent.first), size) else fail Fault.truncated
 
-  @image.read_exact(offset_of(first), count * block_size) else fail Fault.truncated
+    // There's usually one extent, which then isn't copied.
+    if bytes.is_empty() { bytes = more } else { bytes.append(more) }
+  }
+
+  bytes
 }
 
 // Passes on the bytes of a file, a piece at a time.
@@ -148,10 +156,8 @@ pub fn Volume.read_file<E>(
 ) {
   var left: Int = file.size
   for piece in @catalog.map[span.start..span.end].chunks(blocks_per_read) {
-    for extent in catalog.extents(piece) {
-      bytes = @read_blocks(extent.first, extent.count)
-      add(bytes.first_items(left))
-      left -= bytes.size
-    }
+    bytes = @read_blocks(piece)
+    add(bytes.first_items(left))
+    left -= bytes.size
   }
 }

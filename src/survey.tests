@@ -1,0 +1,57 @@
+import system { FakeDisk }
+import ./catalog { Catalog, File, Site }
+
+with Fs, Disk, FileInfo, FileControl = FakeDisk.new()
+
+// Makes a volume with one file. Its blocks are zeros, apart from one byte each at `offset`.
+fn volume_of(marks: [u8], map: [Block], offset: Size = 0) -> Volume {
+  volume.create("v", add => {
+    for mark in marks {
+      var bytes = [u8(0); block_size]
+      bytes[offset] = mark
+      add(bytes)
+    }
+
+    site = Site { name: "a.ie", files: [File { path: "f", size: map.size * block_size }] }
+    Catalog { sites: [site], map: copy map, block_count: marks.size }
+  })
+
+  volume.open_to_read("v")
+}
+
+fn in_order(count: Size) -> List<Block> { List.filled_by(count, block => Block(block)) }
+
+type Mark = u8 where it < 12
+type SmallAllowance = Int where 24 <= it <= 200
+
+test "each block's label is the first block with its bytes" (
+  some_marks: List<Mark>,
+  allowance: SmallAllowance,
+  seed: u64,
+) {
+  marks = some_marks.map(mark => u8(mark))
+  found = survey(volume_of(marks, in_order(marks.size)), allowance, seed)
+  expect found.labels == marks.map(mark => Block(marks.find(mark) else panic("it's in the list")))
+  expect found.table_bytes <= allowance
+}
+
+test "a free block is neither labeled nor used as a label" {
+  found = survey(volume_of([7, 7, 8, 7], [3, 1, 1]), 1000, 0)
+  expect found.labels == [no_block, 1, no_block, 1] and found.passes == 1
+}
+
+test "blocks that differ in one byte stay apart, even if every fingerprint is the same" {
+  opened = volume_of([1, 2, 1, 3], in_order(4), each(0, 2048, block_size - 1))
+  expect survey_with(opened, 24, _ => 42).labels == [0, 1, 0, 3]
+}
+
+test "with a poor fingerprint, a label still names an equal block" (
+  some_marks: List<Mark>,
+  allowance: SmallAllowance,
+) {
+  marks = some_marks.map(mark => u8(mark))
+  opened = volume_of(marks, in_order(marks.size))
+  for block, label in survey_with(opened, allowance, bytes => u64(bytes[0] % 4) << 62).labels {
+    expect marks[label] == marks[block]
+  }
+}
