@@ -26,6 +26,8 @@ pub data Extent { first: Block, count: u32 }
 
 pub fn Span.size(self) -> Size { @end - @start }
 
+pub fn Span.of(self, map: [Block]) -> [Block] { map[@start..@end] }
+
 pub fn File.block_count(self) -> Size { @size.ceil_div(block_size) }
 
 pub fn Site.block_count(self) -> Size { @files.sum(file => file.block_count()) }
@@ -44,7 +46,7 @@ pub fn Catalog.each_file<E>(self, visit: fn(Site, File, Span) fails E) fails E {
 // The number of separate reads that it takes to read every file, which measures fragmentation.
 pub fn Catalog.extent_count(self) -> Size {
   var count = 0
-  @each_file((_, _, span) => count += count_extents(@map[span.start..span.end]))
+  @each_file((_, _, span) => count += count_extents(span.of(@map)))
   count
 }
 

@@ -45,7 +45,7 @@ expect sum_line("00", "a/b\nc") == "\\00  a/b\\nc\n".bytes
 pub fn print_files(listed: Catalog) {
   io.with_stdout(add => listed.each_file((site, file, span) => {
     name = printf.replace_control_chars("{site.name}/{file.path}")
-    blocks = catalog.extents(listed.map[span.start..span.end]).map(extent_text).join(",")
+    blocks = catalog.extents(span.of(listed.map)).map(extent_text).join(",")
     add("{name}\t{file.size}\t{blocks}\n")
   }))
 }

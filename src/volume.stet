@@ -155,7 +155,7 @@ pub fn Volume.read_file<E>(
   add: fn([u8]) fails E | io.Error | Fault,
 ) {
   var left: Int = file.size
-  for piece in @catalog.map[span.start..span.end].chunks(blocks_per_read) {
+  for piece in span.of(@catalog.map).chunks(blocks_per_read) {
     bytes = @read_blocks(piece)
     add(bytes.first_items(left))
     left -= bytes.size

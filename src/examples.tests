@@ -1,0 +1,32 @@
+// Small catalogs for tests, written with a letter for each block's contents.
+import ./catalog { Block, Catalog, File, Site, block_size }
+
+pub data Example { catalog: Catalog, labels: List<Block> }
+
+// Each file is a site of its own, and nothing is shared. A space in a file leaves a free block on
+// the volume, and so starts another extent.
+pub fn example(files: [Str]) -> Example {
+  var letters = List<u8>(), map = List<Block>(), sites = List<Site>()
+  for number, text in files {
+    start = map.size
+    for letter in text.bytes {
+      if letter != ' ' { map.push(Block(letters.size)) }
+      letters.push(letter)
+    }
+
+    file = File { path: "f", size: (map.size - start) * block_size }
+    sites.push(Site { name: "site{number}", files: [file] })
+  }
+
+  Example {
+    catalog: Catalog { sites, map, block_count: letters.size },
+    labels: letters.map(letter => Block(letters.find(letter) else panic("it's in the list"))),
+  }
+}
+
+// Returns each file's blocks under this map.
+pub fn layouts(files: Catalog, map: [Block]) -> List<List<Block>> {
+  var found = List<List<Block>>()
+  files.each_file((_, _, span) => found.push(copy map[span.start..span.end]))
+  found
+}
