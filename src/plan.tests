@@ -1,0 +1,148 @@
+import random
+import ./examples { Example, example, layouts }
+
+fn merged(files: [Str], min_run: MinRun) -> List<List<Block>> {
+  given = example(files)
+  layouts(given.catalog, plan(given.catalog, given.labels, min_run).map)
+}
+
+test "a run of the minimum is shared, and one block less is left alone" {
+  expect merged(["xabcy", "zabcw"], 3)[1] == [5, 1, 2, 3, 9]
+  expect merged(["xabcy", "zabcw"], 4)[1] == [5, 6, 7, 8, 9]
+}
+
+test "a short file is shared if it's identical, but not if it's part of another" {
+  expect merged(["abc", "ab", "ab"], 8) == [[0, 1, 2], [3, 4], [3, 4]]
+}
+
+test "the longest match wins, and may reach back over a shorter one" {
+  expect merged(["abcx", "yabcde", "abcdez"], 4)[2] == [5, 6, 7, 8, 9, 15]
+  expect merged(["abcx", "bcdef", "abcdef"], 3)[2] == [0, 4, 5, 6, 7, 8]
+}
+
+test "the least fragmented file is kept, and then the one with the most copies" {
+  expect merged(["ab cx", "abcy"], 3) == [[5, 6, 7, 4], [5, 6, 7, 8]]
+  expect merged(["abcx", "abcy", "abcy"], 3) == [[4, 5, 6, 3], [4, 5, 6, 7], [4, 5, 6, 7]]
+}
+
+test "a run is left alone if the kept copy is too scattered" {
+  expect merged(["xa b cy", "zabcw 1 2 3"], 3)[1] == [7, 8, 9, 10, 11, 13, 15, 17]
+}
+
+test "a file shares a run with itself" {
+  expect merged(["abcxabc"], 3) == [[0, 1, 2, 3, 0, 1, 2]]
+  expect merged(["0".repeat(16)], 4)[0] == [0, 1, 2, 3, 0, 1, 2, 3, 0, 1, 2, 3, 0, 1, 2, 3]
+}
+
+test "a run that starts with a very common block is found by extending backward" {
+  var files = List.filled_by(80, n => "h{n.zero_pad(3)}")
+  files.extend(["habc", "habcz"])
+  found = merged(files.map(file => file[..]), 4)
+  expect found[81][..4] == found[80]
+}
+
+type SmallRun = Int where 1 <= it <= 5
+
+// Neither file repeats a block, so each has one possible match, and the right answer is plain.
+test "two files share exactly their common runs of the minimum or more" (
+  seed: u16,
+  min_run: SmallRun,
+) {
+  var rng = random.new(seed)
+  first = "abcdefghijklmnopqrst"
+  var pieces = first.bytes.chunks(rng.between(1, 7)).map(piece => copy piece)
+  rng.shuffle(edit pieces)
+  second = (
+    pieces.flatten().map(letter => if rng.chance(0.15) { letter - 32 } else { letter }) + ['!']
+  ).utf8_lossy()
+
+  var expected = List.filled_by(second.size, at => Block(first.size + at))
+  for start in 0..=second.size - min_run {
+    source = first.find_bytes(second[start..start + min_run]) else continue
+    for offset in 0..min_run { expected[start + offset] = Block(source + offset) }
+  }
+
+  expect merged([first, second], min_run) == [List.filled_by(20, at => Block(at)), expected]
+}
+
+// Files that are pieced together from one another, over a few letters, and sometimes scattered.
+fn tangle(seed: Int) -> Example {
+  var rng = random.new(seed), files = List<Text>()
+  letters = rng.between(1, 9)
+  for _ in 0..rng.between(1, 7) {
+    var file = ""
+    for _ in 0..rng.below(6) {
+      if rng.choice(files) is some(other) and rng.chance(0.6) {
+        start = rng.below(other.size + 1)
+        file.add(other[start..].first_bytes(12))
+      } else {
+        for _ in 0..rng.below(5) { file.push('a' + u8(rng.below(letters))) }
+        if rng.chance(0.3) { file.add(" ") }
+      }
+    }
+
+    if rng.chance(0.2) { files.push(file) }
+    files.push(file)
+  }
+
+  example(files.map(file => file[..]))
+}
+
+// Whether the window of `size` blocks at `start` in this file also occurs somewhere else.
+fn is_repeated(contents: [List<Block>], file: Size, start: Size, size: Size) -> Bool {
+  for other, blocks in contents {
+    for at in 0..=blocks.size - size {
+      if other == file and (at - start).abs() < size { continue }
+      if blocks[at..at + size] == contents[file][start..start + size] { return true }
+    }
+  }
+
+  false
+}
+
+fn expect_rules(given: Example, map: [Block], min_run: MinRun) {
+  before = layouts(given.catalog, given.catalog.map)
+  after = layouts(given.catalog, map)
+  contents = before.map(blocks => blocks.map(block => given.labels[block]))
+  expect after.map(blocks => blocks.map(block => given.labels[block])) == contents
+  expect map.all(block => given.catalog.map.has(block))
+
+  for file, blocks in after {
+    twins = List.filled_by(after.size, at => at).filter(at => contents[at] == contents[file])
+    expect twins.all(twin => after[twin] == blocks)
+
+    // A block is the file's own or an identical file's, unless it's in a long enough match.
+    for at, block in blocks {
+      if twins.any(twin => before[twin][at] == block) { continue }
+      starts = List.filled_by(min_run, back => at - back)
+      expect starts.any(start => {
+        0 <= start <= blocks.size - min_run and is_repeated(contents, file, start, min_run)
+      })
+    }
+  }
+}
+
+test "merging again and again, with any minimums, keeps the rules" (
+  seed: u32,
+  minimums: [SmallRun; 3],
+) {
+  var given = tangle(seed)
+  for min_run in minimums {
+    map = plan(given.catalog, given.labels, min_run).map
+    expect_rules(given, map, min_run)
+    given.catalog.map = map
+    expect plan(given.catalog, given.labels, min_run)
+      == Plan { map, whole_files: 0, partial_files: 0 }
+  }
+}
+
+test "every two extents that a merge adds have freed at least the minimum" (
+  seed: u32,
+  min_run: SmallRun,
+) {
+  given = tangle(seed)
+  map = plan(given.catalog, given.labels, min_run).map
+  freed = given.catalog.map.size - Set.of(map).size
+  added = Catalog { ..given.catalog, map }.extent_count() - given.catalog.extent_count()
+  expect 2 * freed >= added * min_run
+}
