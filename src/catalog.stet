@@ -43,6 +43,17 @@ pub fn Catalog.each_file<E>(self, visit: fn(Site, File, Span) fails E) fails E {
   }
 }
 
+pub fn Catalog.site_spans(self) -> List<Span> {
+  var spans = List<Span>(), start = 0
+  for site in @sites {
+    end = start + site.block_count()
+    spans.push(Span { start, end })
+    start = end
+  }
+
+  spans
+}
+
 // The number of separate reads that it takes to read every file, which measures fragmentation.
 pub fn Catalog.extent_count(self) -> Size {
   var count = 0

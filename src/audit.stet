@@ -1,0 +1,23 @@
+// The last word on a plan. The planner is clever, so nothing is saved until this plain check
+// agrees.
+import ./catalog { Block }
+import ./space
+
+// Whether every position would read the same bytes, from a block that's already in use.
+pub fn is_safe(before: [Block], after: [Block], labels: [Block]) -> Bool {
+  if after.size != before.size { return false }
+  was_used = space.usage(before, labels.size)
+  for at, block in after {
+    if block >= labels.size or not was_used[block] { return false }
+    if labels[block] != labels[before[at]] { return false }
+  }
+
+  true
+}
+
+test "only a move to an equal block that's in use is safe" {
+  labels: List<Block> = [0, 1, 0, 0]
+  expect is_safe([0, 1, 2], [0, 1, 2], labels) and is_safe([0, 1, 2], [2, 1, 2], labels)
+  expect not is_safe([0, 1, 2], [0, 1, each(1, 3, 4)], labels)
+  expect not is_safe([0, 1, 2], [0, 1], labels)
+}
