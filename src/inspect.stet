@@ -68,6 +68,6 @@ pub fn status(shown: Catalog) -> Text {
     """
 }
 
-pub fn blocks_text(count: Int) -> Text {
+fn blocks_text(count: Int) -> Text {
   "{count.with_noun("block", "blocks")} ({printf.format_size(count * block_size, :binary)})"
 }

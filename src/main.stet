@@ -1,14 +1,19 @@
 // The command line, and the messages for what can go wrong.
 import cli
 import io
+import settings
 import system
+import ./dedupe
+import ./fingerprints { Allowance }
 import ./inspect
+import ./matches { MinRun }
 import ./pack
 import ./sample
 import ./volume
 
 // Finds repeated runs of blocks in a simulated hosting volume, and shares them.
 type Command =
+  | dedupe(volume: cli.File, Dedupe)  // share repeated runs, and report what each site recovers
   // make a volume from a folder with a folder for each site
   | pack(volume: cli.File, sites: cli.File)
   | generate(volume: cli.File, Generate)  // make a volume of made-up sites
@@ -17,16 +22,42 @@ type Command =
   | sums(volume: cli.File)                // print each file's SHA-256
   | cat(volume: cli.File, file: Text)     // print a file, named as SITE/PATH
 
+data Dedupe {
+  min_run: MinRun = 8,  // the shortest partial-file match to share, in 4 KiB blocks
+  memory: Memory = Memory { bytes: 64 << 20 },  // the most that the fingerprint table may take
+  dry_run: Bool,  // report, but change nothing
+}
+
+// A size such as 4096, 512K or 64M.
+type Memory { bytes: Allowance }
+
+Memory is Shown {
+  fn text(self) -> Text {
+    if @bytes % (1 << 20) == 0 { "{@bytes >> 20}M" } else { "{@bytes}" }
+  }
+}
+
+Memory is FromText {
+  misfit = "must be a size of at least 24 bytes, such as 512K or 64M"
+  fn read(text: Str) -> Memory? {
+    Memory { bytes: try Allowance.of(try settings.SizeBase.binary.parse_size(text)) }
+  }
+}
+
 data Generate {
   sites: u32 = 300,  // how many sites, of about 13 MiB each
   seed: u64 = 1,     // the same seed gives the same volume
 }
 
 Command is cli.Cli
+Dedupe is cli.Cli { min_run as "--min-run BLOCKS", memory as "--memory SIZE" }
 Generate is cli.Cli { sites as "--sites N", seed as "--seed N" }
 
 fn run(command: Command) {
   match command {
+    :dedupe(image, options) => io.write_stdout(
+      dedupe.dedupe(image.path(), options.min_run, options.memory.bytes, options.dry_run)
+    )
     :pack(image, sites) => pack.pack(sites.path(), image.path())
     :generate(image, options) => sample.generate(image.path(), options.sites, options.seed)
     :status(image) => io.write_stdout(inspect.status(volume.open_to_read(image.path()).catalog))

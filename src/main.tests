@@ -93,3 +93,81 @@ test "status, list and sums describe a volume" with scenarios {
       """
   })
 }
+
+// The second site has one whole file to share, and a run of three. The third has a run of two.
+fn three_sites() -> List<(Str, Text)> {
+  [
+    ("a.ie/db", blocks("xabcy")),
+    ("a.ie/index", "hello"),
+    ("b.ie/db", blocks("zzabc") + "tail"),
+    ("b.ie/index", "hello"),
+    ("c.ie/db", blocks("qbcr")),
+  ]
+}
+
+const first_report = """
+  Site   Blocks  Freed  Recovered
+  a.ie        6      0        0 B
+  b.ie        7      4   16.0 KiB
+  c.ie        4      0        0 B
+  Total      17      4   16.0 KiB
+
+  Free blocks:  0 -> 4
+  Extents:      5 -> 7
+  Repointed:    1 whole file, and runs in 1 more
+  Scanned:      1 pass, with a table of 432 B
+
+  """
+
+test "a merge reports what it frees, and every file reads the same" with scenarios {
+  with_volume(three_sites(), () => {
+    expect run_command("dedupe v --min-run 3") == CommandResult { stdout: first_report }
+    expect_contents(three_sites())
+    expect run_command("status v").stdout.contains("Free:      4 blocks")
+    expect run_command("list v").stdout.contains("b.ie/db\t20484\t6-7,1-3,11\n")
+
+    // Only a lower minimum finds more.
+    merged = read_file_bytes("v")
+    expect run_command("dedupe v --min-run 3").stdout.contains("Free blocks:  4 -> 4\n")
+    expect read_file_bytes("v") == merged
+    expect run_command("dedupe v --min-run 2").stdout.contains("c.ie        4      2    8.0 KiB\n")
+    expect run_command("dedupe v --min-run 1").stdout.contains("Free blocks:  6 -> 7\n")
+    expect_contents(three_sites())
+  })
+}
+
+test "a dry run gives the same report, and changes nothing" with scenarios {
+  with_volume(three_sites(), () => {
+    packed = read_file_bytes("v")
+    expect run_command("dedupe v --min-run 3 --dry-run").stdout
+      == first_report + "This was a dry run, so nothing was changed.\n"
+    expect read_file_bytes("v") == packed
+  })
+}
+
+test "the smallest allowance takes more passes to make the same volume" with scenarios {
+  with_volume(three_sites(), () => {
+    expect run_command("pack w sites") == CommandResult {}
+    expect run_command("dedupe v --min-run 3").exit_code == 0
+    expect run_command("dedupe w --min-run 3 --memory 24").stdout
+      .ends_with("passes, with a table of 24 B\n")
+    expect read_file_bytes("w") == read_file_bytes("v")
+  })
+}
+
+test "a volume with no blocks has nothing to merge" with scenarios {
+  with_volume([("a.ie/empty", "")], () => {
+    expect run_command("dedupe v").stdout.contains("Free blocks:  0 -> 0\n")
+  })
+}
+
+test "bad options and a missing volume are refused" with scenarios {
+  with_volume(three_sites(), () => {
+    for options in ["--min-run 0", "--memory 23", "--memory lots"] {
+      expect run_command("dedupe v {options}").exit_code == 2
+    }
+
+    expect run_command("dedupe w") == failure("\"w\": no such file or folder")
+    expect read_file_bytes("w") is none
+  })
+}

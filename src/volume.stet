@@ -5,7 +5,9 @@
 //   n x 4 KiB the blocks
 //   the rest  the catalog, wherever the header says
 //
-// The sound header with the higher generation is the live one.
+// The sound header with the higher generation is the live one. A merge writes a new catalog beside
+// the live one and then overwrites the other header, so it takes effect all at once. It never
+// writes to a block.
 import crc
 import file_changes
 import io
@@ -117,6 +119,16 @@ pub fn open_to_read(path: Path) -> Volume {
   load(image)
 }
 
+pub fn open_to_edit(path: Path) -> Volume {
+  image = io.open_to_write(path, create: false)
+  image.lock()
+
+  // A run that was killed may have left a header that isn't on the disk yet. It has to be there
+  // before this run overwrites the catalog that it replaced.
+  image.sync()
+  load(image)
+}
+
 fn load(take image: io.File) -> Volume {
   var headers = List<Header>()
   for at in [0, block_size] {
@@ -131,6 +143,30 @@ fn load(take image: io.File) -> Volume {
   if crc.crc32c(0, encoded) != header.catalog_checksum { fail Fault.bad_catalog }
   decoded = catalog.decode(encoded, header.block_count) else fail Fault.bad_catalog
   Volume { image, header, catalog: decoded }
+}
+
+// Replaces the map, durably.
+pub fn Volume.commit(edit self, map: [Block]) {
+  @catalog.map = copy map
+  encoded = @catalog.encode()
+  header = Header {
+    ..@header,
+    generation: @header.generation + 1,
+    catalog_at: @header.place_for_catalog(encoded.size),
+    catalog_size: encoded.size,
+    catalog_checksum: crc.crc32c(0, encoded),
+  }
+
+  publish(@image, header, encoded)
+  @header = header
+}
+
+// A new catalog goes before the live one if it fits there, and otherwise after it. It starts on a
+// block's edge, so that a torn write can't reach the live one.
+fn Header.place_for_catalog(self, size: Size) -> Offset {
+  blocks_end = offset_of(@block_count)
+  if blocks_end + size <= @catalog_at { return blocks_end }
+  (@catalog_at + @catalog_size).round_up(block_size)
 }
 
 // Returns these blocks' bytes, one after another.

@@ -1,0 +1,60 @@
+// The whole merge: survey the blocks, plan, check the plan, save it and report.
+import printf
+import unicode
+import ./audit
+import ./catalog { Catalog, block_size }
+import ./fingerprints { Allowance }
+import ./matches { MinRun }
+import ./plan { Plan }
+import ./space
+import ./survey { Survey }
+import ./volume
+
+// Returns the report.
+pub fn dedupe(image: Path, min_run: MinRun, allowance: Allowance, is_dry_run: Bool) -> Text {
+  var opened = if is_dry_run { volume.open_to_read(image) } else { volume.open_to_edit(image) }
+  found = survey.survey(opened, allowance, u64(Random.below(Int.max_value())))
+  planned = plan.plan(opened.catalog, found.labels, min_run)
+  if not audit.is_safe(opened.catalog.map, planned.map, found.labels) {
+    panic("the plan would change what a file holds, so nothing was saved")
+  }
+
+  var text = report(opened.catalog, planned, found)
+  if is_dry_run {
+    text.add("This was a dry run, so nothing was changed.\n")
+  } else if planned.map != opened.catalog.map {
+    opened.commit(planned.map)
+  }
+
+  text
+}
+
+fn report(before: Catalog, planned: Plan, found: Survey) -> Text {
+  saved = space.savings(before.site_spans(), before.map, planned.map, before.block_count)
+  var rows: List<List<Text>> = [["Site", "Blocks", "Freed", "Recovered"]]
+  for at, site in before.sites { rows.push(row(site.name, site.block_count(), saved[at])) }
+  rows.push(row("Total", before.map.size, saved.sum()))
+
+  free_before = space.count_free(before.map, before.block_count)
+  free_after = space.count_free(planned.map, before.block_count)
+  extents_after = Catalog { ..before, map: planned.map }.extent_count()
+  table = unicode.format_table(rows, [:left, :right, :right, :right])
+  whole_files = planned.whole_files.with_noun("whole file", "whole files")
+  table_size = printf.format_size(found.table_bytes, :binary)
+  """
+    {table}
+    Free blocks:  {change_text(free_before, free_after)}
+    Extents:      {change_text(before.extent_count(), extents_after)}
+    Repointed:    {whole_files}, and runs in {planned.partial_files.with_commas()} more
+    Scanned:      {found.passes.with_noun("pass", "passes")}, with a table of {table_size}
+
+    """
+}
+
+fn row(name: Str, blocks: Size, freed: Int) -> List<Text> {
+  [name, blocks.with_commas(), freed.with_commas(), printf.format_size(freed * block_size, :binary)]
+}
+
+fn change_text(before: Size, after: Size) -> Text {
+  "{before.with_commas()} -> {after.with_commas()}"
+}
