@@ -1,6 +1,6 @@
 // These tests run the real main on a simulated machine.
 import server/scenarios {
-  CommandResult, check_concurrent, read_file_bytes, run_command, write_file,
+  CommandResult, check_all_or_nothing, check_concurrent, read_file_bytes, run_command, write_file,
 }
 
 // Returns a file's contents, with a whole block for each letter.
@@ -168,6 +168,39 @@ test "bad options and a missing volume are refused" with scenarios {
     }
 
     expect run_command("dedupe w") == failure("\"w\": no such file or folder")
+    expect read_file_bytes("w") is none
+  })
+}
+
+// Successive merges take turns with the two headers, and with where the catalog goes.
+test "whatever fails, the volume is as it was or fully merged" with scenarios {
+  earlier_merges = each(0..3)
+  with_volume(three_sites(), () => {
+    for min_run in [3, 2][..earlier_merges] {
+      expect run_command("dedupe v --min-run {min_run}").exit_code == 0
+    }
+
+    check_all_or_nothing("dedupe v --min-run 1", reads: ["list v", "sums v"])
+  })
+}
+
+table Concurrent | arguments: Str {
+  merge          | "dedupe v --min-run 3"
+  merge_more     | "dedupe v --min-run 1"
+  list           | "list v"
+}
+
+test "two commands at once act as if one ran after the other" with scenarios {
+  (first, second) = (each(Concurrent.all), each(Concurrent.all))
+  with_volume(three_sites(), () => {
+    check_concurrent(first.arguments, second.arguments, reads: ["list v", "sums v"])
+  })
+}
+
+test "a pack that fails leaves no volume behind" with scenarios {
+  with_volume(three_sites(), () => {
+    scenarios.main_host().edit_disk(disk => disk.free_bytes = 20_000)
+    expect run_command("pack w sites").exit_code == 1
     expect read_file_bytes("w") is none
   })
 }

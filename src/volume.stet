@@ -122,11 +122,14 @@ pub fn open_to_read(path: Path) -> Volume {
 pub fn open_to_edit(path: Path) -> Volume {
   image = io.open_to_write(path, create: false)
   image.lock()
+  opened = load(image)
 
-  // A run that was killed may have left a header that isn't on the disk yet. It has to be there
-  // before this run overwrites the catalog that it replaced.
-  image.sync()
-  load(image)
+  // A run that was killed, or whose sync failed, may have left a header that reads back but isn't
+  // on the disk. It has to be there before this run relies on it, and a sync alone doesn't retry
+  // it.
+  opened.image.write_at(opened.header.offset(), opened.header.encode())
+  opened.image.sync()
+  opened
 }
 
 fn load(take image: io.File) -> Volume {
@@ -157,6 +160,8 @@ pub fn Volume.commit(edit self, map: [Block]) {
     catalog_checksum: crc.crc32c(0, encoded),
   }
 
+  // Space that was added before a failed sync can stay unsaved even if it's written again.
+  @image.resize(@header.catalog_at + @header.catalog_size)
   publish(@image, header, encoded)
   @header = header
 }
