@@ -5,6 +5,13 @@ import ./space
 
 // Whether every position would read the same bytes, from a block that's already in use.
 pub fn is_safe(before: [Block], after: [Block], labels: [Block]) -> Bool {
+  claim if result { after.size == before.size }
+  claim if result {
+    every at in 0..after.size {
+      labels[after[at]] == labels[before[at]] and before.has(after[at])
+    }
+  }
+
   if after.size != before.size { return false }
   was_used = space.usage(before, labels.size)
   for at, block in after {

@@ -18,7 +18,7 @@ pub data File { path: Text, size: FileSize }
 pub data Site { name: Text, files: List<File> }
 pub data Catalog { sites: List<Site>, map: List<Block>, block_count: Size }
 
-// The positions of one file, or of one site.
+// The positions of one file.
 pub data Span { start: Size, end: Size } where start <= end
 
 // Blocks that lie side by side on the volume, and so can be read in one go.
@@ -41,17 +41,6 @@ pub fn Catalog.each_file<E>(self, visit: fn(Site, File, Span) fails E) fails E {
       start = end
     }
   }
-}
-
-pub fn Catalog.site_spans(self) -> List<Span> {
-  var spans = List<Span>(), start = 0
-  for site in @sites {
-    end = start + site.block_count()
-    spans.push(Span { start, end })
-    start = end
-  }
-
-  spans
 }
 
 // The number of separate reads that it takes to read every file, which measures fragmentation.

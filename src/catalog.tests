@@ -12,7 +12,6 @@ test "each file is rounded up to whole blocks" {
   var spans = List<(Int, Int)>()
   catalog.each_file((_, _, span) => spans.push((span.start, span.end)))
   expect spans == [(0, 1), (1, 1), (1, 2), (2, 4)]
-  expect catalog.site_spans() == [Span { start: 0, end: 4 }]
 }
 
 type SmallBlock = u32 where it < 6

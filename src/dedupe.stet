@@ -1,4 +1,5 @@
 // The whole merge: survey the blocks, plan, check the plan, save it and report.
+import io
 import printf
 import unicode
 import ./audit
@@ -12,6 +13,22 @@ import ./volume
 
 // Returns the report.
 pub fn dedupe(image: Path, min_run: MinRun, allowance: Allowance, is_dry_run: Bool) -> Text {
+  claim before volume.Volume.commit(target, map) {
+    last survey.survey(_, _, _) returned surveyed
+      and audit.is_safe(target.catalog.map, map, surveyed.labels) returned true
+  }
+
+  claim if is_dry_run {
+    volume.open_to_edit never called and volume.Volume.commit never called
+  }
+
+  claim never uses files except [
+    files.read,
+    io.File.lock,
+    volume.open_to_edit,
+    volume.Volume.commit,
+  ]
+
   var opened = if is_dry_run { volume.open_to_read(image) } else { volume.open_to_edit(image) }
   found = survey.survey(opened, allowance, u64(Random.below(Int.max_value())))
   planned = plan.plan(opened.catalog, found.labels, min_run)
@@ -30,9 +47,10 @@ pub fn dedupe(image: Path, min_run: MinRun, allowance: Allowance, is_dry_run: Bo
 }
 
 fn report(before: Catalog, planned: Plan, found: Survey) -> Text {
-  saved = space.savings(before.site_spans(), before.map, planned.map, before.block_count)
+  sizes = before.sites.map(site => site.block_count())
+  saved = space.savings(sizes, before.map, planned.map, before.block_count)
   var rows: List<List<Text>> = [["Site", "Blocks", "Freed", "Recovered"]]
-  for at, site in before.sites { rows.push(row(site.name, site.block_count(), saved[at])) }
+  for at, site in before.sites { rows.push(row(site.name, sizes[at], saved[at])) }
   rows.push(row("Total", before.map.size, saved.sum()))
 
   free_before = space.count_free(before.map, before.block_count)

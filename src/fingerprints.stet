@@ -21,6 +21,7 @@ pub type Table {
   highest: u64 = u64.max_value(),
 }
   claim 8 * @keys.size + 4 * @blocks.size <= @allowance
+  claim every method { @allowance == old @allowance }
 
 // Takes less than the allowance if that's enough for `block_count` different blocks.
 pub fn Table.new(allowance: Allowance, block_count: Size) -> Table {
@@ -36,7 +37,6 @@ pub fn Table.size_in_bytes(self) -> Size { @keys.size * slot_bytes }
 // none if the fingerprint belongs to another pass.
 pub fn Table.offer(edit self, fingerprint: u64, block: Block) -> Block? {
   claim never allocates
-  claim @allowance == old @allowance
 
   while @lowest <= fingerprint <= @highest {
     slot = @slot_for(fingerprint)

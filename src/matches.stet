@@ -15,10 +15,34 @@ pub fn Run.end(self) -> Size { @target + @size }
 // Extends a match forward and then backward, as far as the blocks are equal. A run stays inside
 // both files, and within one file it stops before it would overlap its own source.
 pub fn extend(target: Place, source: Place, map: [Block], labels: [Block]) -> Run {
+  claim every at in result.target..result.end() {
+    holds_same(at, at - target.at + source.at, map, labels)
+  }
+
+  claim result.target - result.source == target.at - source.at
+  claim result.target <= target.at <= result.end()
+  claim target.file.start <= result.target and result.end() <= target.file.end
+  claim source.file.start <= result.source and result.source + result.size <= source.file.end
+  claim result.size <= (target.at - source.at).abs()
+
+  // It can't be made longer at either end.
+  claim result.end() == target.file.end
+    or result.source + result.size == source.file.end
+    or result.size == (target.at - source.at).abs()
+    or labels[map[result.end()]] != labels[map[result.source + result.size]]
+  claim result.target == target.file.start
+    or result.source == source.file.start
+    or result.size == (target.at - source.at).abs()
+    or labels[map[result.target - 1]] != labels[map[result.source - 1]]
+
   apart = (target.at - source.at).abs()
   most_ahead = min(apart, min(target.file.end - target.at, source.file.end - source.at))
   var ahead = 0
   while ahead < most_ahead and labels[map[target.at + ahead]] == labels[map[source.at + ahead]] {
+    invariant every at in target.at..target.at + ahead {
+      holds_same(at, at - target.at + source.at, map, labels)
+    }
+
     ahead += 1
   }
 
@@ -27,10 +51,22 @@ pub fn extend(target: Place, source: Place, map: [Block], labels: [Block]) -> Ru
   var behind = 0
   while behind < most_behind
       and labels[map[target.at - behind - 1]] == labels[map[source.at - behind - 1]] {
+    invariant every at in target.at - behind..target.at {
+      holds_same(at, at - target.at + source.at, map, labels)
+    }
+
     behind += 1
   }
 
   Run { target: target.at - behind, source: source.at - behind, size: behind + ahead }
+}
+
+spec fn holds_same(a: Int, b: Int, map: [Block], labels: [Block]) -> Bool {
+  0 <= a < map.size
+    and 0 <= b < map.size
+    and map[a] < labels.size
+    and map[b] < labels.size
+    and labels[map[a]] == labels[map[b]]
 }
 
 // `users` says how many positions point at each block. A block that others use too isn't freed.

@@ -51,6 +51,8 @@ fn share_in_file(
   labels: [Block],
   min_run: MinRun,
 ) -> Size {
+  claim before repoint(run, _, _) { run.size >= min_run }
+
   var at = file.start, shared = 0
   while at < file.end {
     // The search skips what a match has covered, even one that's left alone. A run that reaches

@@ -1,9 +1,17 @@
 // Which blocks are free. A block is free if the map doesn't name it, so nothing can fall out of
 // step.
-import ./catalog { Block, Span }
+import ./catalog { Block }
 
 // Says of each block whether a file uses it.
 pub fn usage(map: [Block], block_count: Size) -> List<Bool> {
+  claim result.size == block_count
+  claim every block in map { block < block_count and result[block] }
+  claim every block in 0..block_count {
+    if result[block] {
+      any used in map { used == block }
+    }
+  }
+
   var is_used = List.filled(block_count, false)
   for block in map { is_used[block] = true }
   is_used
@@ -13,14 +21,30 @@ pub fn count_free(map: [Block], block_count: Size) -> Size {
   usage(map, block_count).count(is_used => not is_used)
 }
 
-// Returns the blocks that each site recovers when the map changes. `sites` has their positions. A
-// block that several sites let go of counts for the first.
-pub fn savings(sites: [Span], before: [Block], after: [Block], block_count: Size) -> List<Int> {
-  var is_used = usage(before, block_count), saved = List<Int>()
+// Returns the blocks that each site recovers when the map changes. `sites` says how many positions
+// each has. A block that several sites let go of counts for the first.
+pub fn savings(sites: [Size], before: [Block], after: [Block], block_count: Size) -> List<Int> {
+  require sites.sum() == before.size
+  claim result.size == sites.size and every freed in result { freed >= 0 }
+
+  // As long as no free block is taken, the savings add up to the rise in free blocks.
+  claim if every block in after { before.has(block) } {
+    result.sum() == count_free(after, block_count) - count_free(before, block_count)
+  }
+
+  var is_used = usage(before, block_count), saved = List<Int>(), start = 0
   stays_used = usage(after, block_count)
-  for site in sites {
+  spec was_used = is_used
+  for site, size in sites {
+    invariant start == sites[..site].sum()
+    invariant saved.sum() == count_unused(is_used) - count_unused(was_used)
+    invariant is_released(before[..start], was_used, stays_used, is_used)
+
     var freed = 0
-    for at in site.start..site.end {
+    for at in start..start + size {
+      invariant saved.sum() + freed == count_unused(is_used) - count_unused(was_used)
+      invariant is_released(before[..at], was_used, stays_used, is_used)
+
       block = before[at]
       if is_used[block] and not stays_used[block] {
         is_used[block] = false
@@ -29,16 +53,32 @@ pub fn savings(sites: [Span], before: [Block], after: [Block], block_count: Size
     }
 
     saved.push(freed)
+    start += size
   }
 
+  prove if every block in after { before.has(block) } { is_used == stays_used }
   saved
+}
+
+spec fn count_unused(blocks: [Bool]) -> Int { blocks.count(is_used => not is_used) }
+
+// Whether `now` is `was`, less the blocks in `done` that don't stay in use.
+spec fn is_released(done: [Block], was: [Bool], stays: [Bool], now: [Bool]) -> Bool {
+  now.size == was.size
+    and stays.size == was.size
+    and every block in 0..now.size {
+      (if now[block] { was[block] }) and (if was[block] and stays[block] { now[block] })
+    }
+    and every block in done {
+      block < now.size and (if now[block] { stays[block] })
+    }
 }
 
 expect usage([3, 0, 3], 5) == [true, false, false, true, false]
 expect count_free([3, 0, 3], 5) == 3
 
 test "a block is recovered once, and only when nobody uses it" {
-  sites = [Span { start: 0, end: 2 }, Span { start: 2, end: 4 }, Span { start: 4, end: 6 }]
+  sites: List<Size> = [2, 2, 2]
   expect savings(sites, [0, 1, 2, 3, 2, 4], [0, 1, 0, 1, 0, 1], 5) == [0, 2, 1]
   expect savings(sites, [0, 1, 2, 3, 2, 4], [0, 1, 0, 1, 2, 4], 5) == [0, 1, 0]
 }

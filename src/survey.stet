@@ -98,6 +98,8 @@ fn Survey.label(edit self, opened: Volume, candidates: [Candidate]) {
 
 // A block whose fingerprint matched by chance is its own label, and so is never shared.
 fn Candidate.label(self, bytes: [u8], original_bytes: [u8]) -> Block {
+  claim result == @block or (result == @original and bytes == original_bytes)
+
   if bytes == original_bytes { @original } else { @block }
 }
 

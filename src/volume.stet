@@ -120,6 +120,8 @@ pub fn open_to_read(path: Path) -> Volume {
 }
 
 pub fn open_to_edit(path: Path) -> Volume {
+  claim before io.File.write_at(_, at, bytes) { at + bytes.size <= first_block_at }
+
   image = io.open_to_write(path, create: false)
   image.lock()
   opened = load(image)
@@ -150,6 +152,13 @@ fn load(take image: io.File) -> Volume {
 
 // Replaces the map, durably.
 pub fn Volume.commit(edit self, map: [Block]) {
+  // It neither overwrites a block nor cuts one off.
+  claim before io.File.write_at(_, at, bytes) {
+    at + bytes.size <= first_block_at or at >= offset_of(old @header.block_count)
+  }
+
+  claim before io.File.resize(_, size) { size >= offset_of(old @header.block_count) }
+
   @catalog.map = copy map
   encoded = @catalog.encode()
   header = Header {
@@ -169,6 +178,9 @@ pub fn Volume.commit(edit self, map: [Block]) {
 // A new catalog goes before the live one if it fits there, and otherwise after it. It starts on a
 // block's edge, so that a torn write can't reach the live one.
 fn Header.place_for_catalog(self, size: Size) -> Offset {
+  claim result >= offset_of(@block_count)
+  claim result + size <= @catalog_at or result >= @catalog_at + @catalog_size
+
   blocks_end = offset_of(@block_count)
   if blocks_end + size <= @catalog_at { return blocks_end }
   (@catalog_at + @catalog_size).round_up(block_size)
