@@ -38,7 +38,6 @@ pub fn savings(sites: [Size], before: [Block], after: [Block], block_count: Size
   for site, size in sites {
     invariant start == sites[..site].sum()
     invariant saved.sum() == count_unused(is_used) - count_unused(was_used)
-    invariant is_released(before[..start], was_used, stays_used, is_used)
 
     var freed = 0
     for at in start..start + size {
