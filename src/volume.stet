@@ -10,6 +10,7 @@
 // writes to a block.
 import crc
 import file_changes
+import file_details
 import io
 import ./catalog { Block, Catalog, block_size, max_blocks }
 
@@ -83,6 +84,7 @@ pub fn create<E>(path: Path, fill: fn(fn([u8]) fails io.Error) -> Catalog fails 
   image = io.create_new(path, replacing: none)
   {
     image.lock()
+    file_details.set_metadata(image, mode: 0o600)  // It holds every customer's passwords.
     write_new(image, fill)
     io.sync_parent(path)
   } catch e {
