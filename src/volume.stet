@@ -123,6 +123,13 @@ pub fn open_to_read(path: Path) -> Volume {
 
 pub fn open_to_edit(path: Path) -> Volume {
   claim before io.File.write_at(_, at, bytes) { at + bytes.size <= first_block_at }
+  claim never uses files except [
+    files.read,
+    io.open_to_write,
+    io.File.lock,
+    io.File.write_at,
+    io.File.sync,
+  ]
 
   image = io.open_to_write(path, create: false)
   image.lock()
@@ -160,6 +167,7 @@ pub fn Volume.commit(edit self, map: [Block]) {
   }
 
   claim before io.File.resize(_, size) { size >= offset_of(old @header.block_count) }
+  claim never uses files except [io.File.write_at, io.File.resize, io.File.sync]
 
   @catalog.map = copy map
   encoded = @catalog.encode()
