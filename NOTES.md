@@ -19,3 +19,25 @@ SPEC.md is a short brief. Each of these was decided without the owner.
 5. The fingerprint table never takes more memory than I allowed, however large the volume is.
 6. A crash, a power cut or a second run at the same time leaves the volume as it was, or fully
    merged. A dry run changes nothing.
+
+## Other rules
+- Of identical files, the copy in the fewest extents is kept, and then the first.
+- Of files that share a run, the one in the fewest extents is kept whole, then the one with the most
+  identical copies, and then the first. A file can also share a run with an earlier part of itself.
+- A run of the minimum or more is shared only if it frees a block, and frees at least half the
+  minimum for each extent that it adds. So it can be left alone if the kept copy is scattered.
+- Matches are made of whole, aligned blocks. A file's last block is padded with zeros, and counts.
+- A block is tried against the first 64 places where its bytes are kept. A run that's made only of
+  blocks that are kept in more places than that may be missed.
+- A block whose fingerprint collides with an earlier, different block's isn't shared in that run.
+- A merge never takes a free block, so a higher minimum later on doesn't undo earlier sharing.
+- Freed blocks keep their bytes, and the image file doesn't get smaller.
+- Blocks have no checksums. If the newer of the two headers is damaged, the volume reads as it did
+  before its last merge.
+- Commands on one volume wait for a merge, and a merge waits for them.
+- A merge is saved before its report is printed, so it stands even if the report is lost.
+- `pack` and `generate` never replace a file, and make a volume that only its owner can read. One
+  that fails removes its file. One that's killed leaves a file that the other commands refuse.
+- `pack` keeps only the names and bytes of regular files inside a site's folder. It names links,
+  special files and files outside any site on standard error, skips them and succeeds.
+- A volume holds less than 16 TiB.
