@@ -174,6 +174,7 @@ test "bad options and a missing volume are refused" with scenarios {
 
 // Successive merges take turns with the two headers, and with where the catalog goes.
 test "whatever fails, the volume is as it was or fully merged" with scenarios {
+  set_time_limit(120s)
   earlier_merges = each(0..3)
   with_volume(three_sites(), () => {
     for min_run in [3, 2][..earlier_merges] {
