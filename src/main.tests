@@ -136,6 +136,107 @@ test "a merge reports what it frees, and every file reads the same" with scenari
   })
 }
 
+// Two releases of a file, with two copies of each. Their run would free 4 blocks for 4 extents.
+fn two_releases() -> List<(Str, Text)> {
+  [
+    ("a.ie/f", blocks("xabcdy")),
+    ("b.ie/f", blocks("xabcdy")),
+    ("c.ie/f", blocks("zabcdw")),
+    ("d.ie/f", blocks("zabcdw")),
+  ]
+}
+
+test "a run pays for the extents of copies that were shared earlier" with scenarios {
+  with_volume(two_releases(), () => {
+    expect run_command("dedupe v --min-run 4").stdout == """
+      Site   Blocks  Freed  Recovered
+      a.ie        6      0        0 B
+      b.ie        6      6   24.0 KiB
+      c.ie        6      0        0 B
+      d.ie        6      6   24.0 KiB
+      Total      24     12   48.0 KiB
+
+      Free blocks:  0 -> 12
+      Extents:      4 -> 4
+      Repointed:    2 whole files, and runs in 0 more
+      Scanned:      1 pass, with a table of 600 B
+
+      """
+    expect run_command("dedupe v --min-run 3").stdout == """
+      Site   Blocks  Freed  Recovered
+      a.ie        6      0        0 B
+      b.ie        6      0        0 B
+      c.ie        6      0        0 B
+      d.ie        6      0        0 B
+      Total      24      0        0 B
+
+      Free blocks:  12 -> 12
+      Extents:      4 -> 4
+      Repointed:    0 whole files, and runs in 0 more
+      Scanned:      1 pass, with a table of 600 B
+
+      """
+    expect run_command("dedupe v --min-run 2").exit_code == 0
+    expect run_command("list v").stdout == """
+      a.ie/f\t24576\t0-5
+      b.ie/f\t24576\t0-5
+      c.ie/f\t24576\t12,1-4,17
+      d.ie/f\t24576\t12,1-4,17
+
+      """
+  })
+}
+
+// Each run would free 4 blocks. That's just enough to split two copies of g, but not three of h.
+test "a run pays for the extents of copies that are shared in the same merge" with scenarios {
+  files = [
+    ("a.ie/g", blocks("abcdy")),
+    ("b.ie/g", blocks("abcdy")),
+    ("c.ie/g", blocks("abcdy")),
+    ("d.ie/g", blocks("abcdw")),
+    ("e.ie/g", blocks("abcdw")),
+    ("a.ie/h", blocks("efghp")),
+    ("b.ie/h", blocks("efghp")),
+    ("c.ie/h", blocks("efghp")),
+    ("d.ie/h", blocks("efghq")),
+    ("e.ie/h", blocks("efghq")),
+    ("f.ie/h", blocks("efghq")),
+  ]
+
+  with_volume(files, () => {
+    expect run_command("dedupe v --min-run 4").stdout == """
+      Site   Blocks  Freed  Recovered
+      a.ie       10      0        0 B
+      b.ie       10     10   40.0 KiB
+      c.ie       10     10   40.0 KiB
+      d.ie       10      4   16.0 KiB
+      e.ie       10     10   40.0 KiB
+      f.ie        5      5   20.0 KiB
+      Total      55     39  156.0 KiB
+
+      Free blocks:  0 -> 39
+      Extents:      11 -> 13
+      Repointed:    7 whole files, and runs in 1 more
+      Scanned:      1 pass, with a table of 1.3 KiB
+
+      """
+    expect run_command("list v").stdout == """
+      a.ie/g\t20480\t0-4
+      a.ie/h\t20480\t5-9
+      b.ie/g\t20480\t0-4
+      b.ie/h\t20480\t5-9
+      c.ie/g\t20480\t0-4
+      c.ie/h\t20480\t5-9
+      d.ie/g\t20480\t0-3,34
+      d.ie/h\t20480\t35-39
+      e.ie/g\t20480\t0-3,34
+      e.ie/h\t20480\t35-39
+      f.ie/h\t20480\t35-39
+
+      """
+  })
+}
+
 test "a dry run gives the same report, and changes nothing" with scenarios {
   with_volume(three_sites(), () => {
     packed = read_file_bytes("v")

@@ -29,6 +29,19 @@ test "a run is left alone if the kept copy is too scattered" {
   expect merged(["xa b cy", "zabcw 1 2 3"], 3)[1] == [7, 8, 9, 10, 11, 13, 15, 17]
 }
 
+// A hundred sites have one release of a file, and a hundred have another with the same middle.
+fn two_releases() -> Example {
+  example(List.filled_by(200, site => if site < 100 { "xabcdefghy" } else { "zabcdefghw" }))
+}
+
+test "a run isn't worth splitting a hundred copies, whenever they were shared" {
+  var given = two_releases()
+  if each(false, true) { given.catalog.map = plan(given.catalog, given.labels, 9).map }
+  map = plan(given.catalog, given.labels, 8).map
+  expect Catalog { ..given.catalog, map }.extent_count() == 200
+  expect Set.of(map).size == 20
+}
+
 test "a file shares a run with itself" {
   expect merged(["abcxabc"], 3) == [[0, 1, 2, 3, 0, 1, 2]]
   expect merged(["0".repeat(16)], 4)[0] == [0, 1, 2, 3, 0, 1, 2, 3, 0, 1, 2, 3, 0, 1, 2, 3]
