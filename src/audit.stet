@@ -1,6 +1,7 @@
 // The last word on a plan. The planner is clever, so nothing is saved until this plain check
 // agrees.
-import ./catalog { Block }
+import ./catalog { Block, Catalog }
+import ./matches { MinRun }
 import ./space
 
 // Whether every position would read the same bytes, from a block that's already in use.
@@ -20,6 +21,14 @@ pub fn is_safe(before: [Block], after: [Block], labels: [Block]) -> Bool {
   }
 
   true
+}
+
+// Whether the whole volume would gain half the minimum in free blocks for each extent that it gains.
+pub fn pays_for_extents(before: Catalog, after: [Block], min_run: MinRun) -> Bool {
+  freed =
+    space.count_free(after, before.block_count) - space.count_free(before.map, before.block_count)
+  added = Catalog { ..before, map: after }.extent_count() - before.extent_count()
+  2 * freed >= i128(added) * min_run
 }
 
 test "only a move to an equal block that's in use is safe" {

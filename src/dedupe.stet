@@ -18,6 +18,10 @@ pub fn dedupe(image: Path, min_run: MinRun, allowance: Allowance, is_dry_run: Bo
       and audit.is_safe(target.catalog.map, map, surveyed.labels) returned true
   }
 
+  claim before volume.Volume.commit(target, map) {
+    audit.pays_for_extents(target.catalog, map, min_run)
+  }
+
   claim if is_dry_run {
     volume.open_to_edit never called and volume.Volume.commit never called
   }

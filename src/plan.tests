@@ -1,4 +1,5 @@
-import random
+import random { Rng }
+import ./catalog { max_blocks }
 import ./examples { Example, example, layouts }
 
 fn merged(files: [Str], min_run: MinRun) -> List<List<Block>> {
@@ -79,8 +80,8 @@ test "two files share exactly their common runs of the minimum or more" (
 }
 
 // Files that are pieced together from one another, over a few letters, and sometimes scattered.
-fn tangle(seed: Int) -> Example {
-  var rng = random.new(seed), files = List<Text>()
+fn tangled_files(edit rng: Rng) -> List<Text> {
+  var files = List<Text>()
   letters = rng.between(1, 9)
   for _ in 0..rng.between(1, 7) {
     var file = ""
@@ -98,7 +99,32 @@ fn tangle(seed: Int) -> Example {
     files.push(file)
   }
 
-  example(files.map(file => file[..]))
+  files
+}
+
+fn tangle(seed: Int) -> Example {
+  var rng = random.new(seed)
+  example(tangled_files(edit rng).map(file => file[..]))
+}
+
+// Tangled files with several copies of each, in any order. Each copy is scattered in its own way.
+fn much_copied(seed: Int) -> Example {
+  var rng = random.new(seed), copies = List<Text>()
+  most_copies = rng.between(2, 7)
+  for file in tangled_files(edit rng) {
+    for _ in 0..=rng.below(most_copies) {
+      var scattered = ""
+      for letter in file.replace(" ", "").bytes {
+        if rng.chance(0.2) { scattered.push(' ') }
+        scattered.push(letter)
+      }
+
+      copies.push(scattered)
+    }
+  }
+
+  rng.shuffle(edit copies)
+  example(copies.map(file => file[..]))
 }
 
 // Whether the window of `size` blocks at `start` in this file also occurs somewhere else.
@@ -158,4 +184,44 @@ test "every two extents that a merge adds have freed at least the minimum" (
   freed = given.catalog.map.size - Set.of(map).size
   added = Catalog { ..given.catalog, map }.extent_count() - given.catalog.extent_count()
   expect 2 * freed >= added * min_run
+}
+
+fn expect_extents_paid_for(files: Catalog, before: [Block], after: [Block], min_run: MinRun) {
+  freed = Set.of(before).size - Set.of(after).size
+  added =
+    Catalog { ..files, map: after }.extent_count() - Catalog { ..files, map: before }.extent_count()
+  expect 2 * freed >= added * min_run
+  expect freed > 0 or after == before
+}
+
+test "in any merge, the runs pay for their extents with no help from identical files" (
+  seed: u32,
+  minimums: [SmallRun; 3],
+) {
+  var given = much_copied(seed)
+  for min_run in minimums {
+    without_runs = plan(given.catalog, given.labels, max_blocks).map
+    map = plan(given.catalog, given.labels, min_run).map
+    expect_extents_paid_for(given.catalog, given.catalog.map, map, min_run)
+    expect_extents_paid_for(given.catalog, without_runs, map, min_run)
+    given.catalog.map = map
+  }
+}
+
+// The kept release has one copy more than the other, and their only run is the letters.
+test "a run is shared exactly when it pays for the extents of every copy" {
+  (size, copies, min_run) = (each(1..=12), each(1..=4), each(1..=5))
+  (head, tail, is_later) = (each("", "<"), each("", ">"), each(false, true))
+  run = "abcdefghijkl"[..size]
+  files = List.filled(copies + 1, "({run})") + List.filled(copies, "{head}{run}{tail}")
+  var given = example(files.map(file => file[..]))
+  if is_later {
+    given.catalog.map = plan(given.catalog, given.labels, max_blocks).map
+  }
+
+  after = layouts(given.catalog, plan(given.catalog, given.labels, min_run).map)
+  is_worth = size >= min_run and 2 * size >= copies * (head.size + tail.size) * min_run
+  for blocks in after[copies + 1..] {
+    expect (blocks[head.size..head.size + size] == after[0][1..=size]) == is_worth
+  }
 }
