@@ -19,13 +19,19 @@ SPEC.md is a short brief. Each of these was decided without the owner.
 5. The fingerprint table never takes more memory than I allowed, however large the volume is.
 6. A crash, a power cut or a second run at the same time leaves the volume as it was, or fully
    merged. A dry run changes nothing.
+7. No run is shared unless it frees a block, and at least half the minimum for each extent that it
+   adds across the whole volume.
+8. In any merge, first or later, twice the rise in free blocks is at least the minimum times the
+   rise in extents.
 
 ## Other rules
 - Of identical files, the copy in the fewest extents is kept, and then the first.
 - Of files that share a run, the one in the fewest extents is kept whole, then the one with the most
   identical copies, and then the first. A file can also share a run with an earlier part of itself.
-- A run of the minimum or more is shared only if it frees a block, and frees at least half the
-  minimum for each extent that it adds. So it can be left alone if the kept copy is scattered.
+- A run's extents count in every identical copy of its file, whether the copies were shared earlier
+  or in this merge. What sharing those copies frees doesn't count toward the run. So a run of the
+  minimum or more can be left alone if its file has copies, or if the kept copy is scattered. One
+  that frees exactly half the minimum for each added extent is shared.
 - Matches are made of whole, aligned blocks. A file's last block is padded with zeros, and counts.
 - A block is tried against the first 64 places where its bytes are kept. A run that's made only of
   blocks that are kept in more places than that may be missed.

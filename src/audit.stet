@@ -23,7 +23,8 @@ pub fn is_safe(before: [Block], after: [Block], labels: [Block]) -> Bool {
   true
 }
 
-// Whether the whole volume would gain half the minimum in free blocks for each extent that it gains.
+// Whether the whole volume would gain half the minimum in free blocks for each extent that it
+// gains.
 pub fn pays_for_extents(before: Catalog, after: [Block], min_run: MinRun) -> Bool {
   freed =
     space.count_free(after, before.block_count) - space.count_free(before.map, before.block_count)

@@ -40,6 +40,10 @@ pub fn dedupe(image: Path, min_run: MinRun, allowance: Allowance, is_dry_run: Bo
     panic("the plan would change what a file holds, so nothing was saved")
   }
 
+  if not audit.pays_for_extents(opened.catalog, planned.map, min_run) {
+    panic("the plan would add more extents than it pays for, so nothing was saved")
+  }
+
   var text = report(opened.catalog, planned, found)
   if is_dry_run {
     text.add("This was a dry run, so nothing was changed.\n")

@@ -1,5 +1,6 @@
 // Grows one matching block into a run, and decides whether the run is worth sharing.
 import ./catalog { Block, Span, count_extents, follows, max_blocks }
+import ./versions { Version }
 
 // The shortest partial-file match to share, in blocks.
 pub type MinRun = Int where 1 <= it <= max_blocks
@@ -69,17 +70,26 @@ spec fn holds_same(a: Int, b: Int, map: [Block], labels: [Block]) -> Bool {
     and labels[map[a]] == labels[map[b]]
 }
 
-// `users` says how many positions point at each block. A block that others use too isn't freed.
-pub fn Run.is_worth_sharing(self, file: Span, map: [Block], users: [u32], min_run: MinRun) -> Bool {
+// The run is in this version's keeper. Every copy ends up on the keeper's blocks, so the run frees
+// them once, but splits each copy. `users` says how many positions in keepers point at each block.
+// A block that others use too isn't freed.
+pub fn Run.is_worth_sharing(
+  self,
+  version: Version,
+  map: [Block],
+  users: [u32],
+  min_run: MinRun,
+) -> Bool {
   if @size < min_run { return false }
   own = map[@target..@end()]
   kept = map[@source..@source + @size]
-  added = @extents_with(kept, file, map) - @extents_with(own, file, map)
-  justifies(own.count(block => users[block] == 1), added, min_run)
+  added_to_each = @extents_with(kept, version.keeper, map) - @extents_with(own, version.keeper, map)
+  justifies(own.count(block => users[block] == 1), added_to_each * version.copy_count(), min_run)
 }
 
 // The shortest run that's allowed, in the middle of a file, frees `min_run` blocks for two more
-// extents. No run may be a worse bargain than that, as it can be if the kept copy is scattered.
+// extents. No run may be a worse bargain than that, as it can be if the kept copy is scattered or
+// the file has copies.
 fn justifies(freed_blocks: Size, added_extents: Int, min_run: MinRun) -> Bool {
   freed_blocks > 0 and 2 * freed_blocks >= added_extents * min_run
 }

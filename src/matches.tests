@@ -32,7 +32,7 @@ fn is_worth(kept: [Block], users_of_own: u32, min_run: MinRun) -> Bool {
   users[11..14].fill(users_of_own)
   map = kept + [10, 11, 12, 13, 14, 15]
   Run { target: 5, source: 0, size: 4 }.is_worth_sharing(
-    Span { start: 4, end: 10 },
+    Version { keeper: Span { start: 4, end: 10 }, others: [] },
     map,
     users,
     min_run,

@@ -21,8 +21,8 @@ pub fn share(all: [Version], edit map: [Block], labels: [Block], min_run: MinRun
   // second merge has nothing to do, and it ends because each run frees a block.
   loop {
     var kept = KeptCopies.new(labels.size), shared = 0
-    for file in by_preference(all, map, min_run) {
-      shared += share_in_file(file, edit kept, edit map, edit users, labels, min_run)
+    for at in by_preference(all, map, min_run) {
+      shared += share_in_file(all[at], edit kept, edit map, edit users, labels, min_run)
     }
 
     if shared == 0 { return }
@@ -30,21 +30,22 @@ pub fn share(all: [Version], edit map: [Block], labels: [Block], min_run: MinRun
 }
 
 // The least fragmented file is left whole. Next comes the one with the most copies, since they'd
-// all be split with it, and then the first.
-fn by_preference(all: [Version], map: [Block], min_run: MinRun) -> List<Span> {
-  var ranked = List<(Size, Int, Span)>()
-  for version in all {
-    if version.keeper.size() < min_run { continue }
-    ranked.push((count_extents(version.keeper.of(map)), -version.others.size, version.keeper))
+// all be split with it, and then the first. Returns indexes in `all`.
+fn by_preference(all: [Version], map: [Block], min_run: MinRun) -> List<Size> {
+  var ranked = List<(Size, Int, Size, Size)>()
+  for at, version in all {
+    file = version.keeper
+    if file.size() < min_run { continue }
+    ranked.push((count_extents(file.of(map)), -version.copy_count(), file.start, at))
   }
 
-  ranked.sort_by(((extents, fewer_copies, file)) => (extents, fewer_copies, file.start))
-  ranked.map(((_, _, file)) => file)
+  ranked.sort()
+  ranked.map(((_, _, _, at)) => at)
 }
 
 // Returns the number of runs that it shared.
 fn share_in_file(
-  file: Span,
+  version: Version,
   edit kept: KeptCopies,
   edit map: [Block],
   edit users: [u32],
@@ -53,6 +54,7 @@ fn share_in_file(
 ) -> Size {
   claim before repoint(run, _, _) { run.size >= min_run }
 
+  file = version.keeper
   var at = file.start, shared = 0
   while at < file.end {
     // The search skips what a match has covered, even one that's left alone. A run that reaches
@@ -62,7 +64,8 @@ fn share_in_file(
       kept.each_with(labels[map[at]], source => {
         run = matches.extend(Place { at, file }, source, map, labels)
         next = max(next, run.end())
-        if run.size > (longest?.size else 0) and run.is_worth_sharing(file, map, users, min_run) {
+        if run.size > (longest?.size else 0)
+            and run.is_worth_sharing(version, map, users, min_run) {
           longest = run
         }
       })

@@ -5,6 +5,8 @@ import ./catalog { Block, Catalog, Span, block_size, count_extents }
 // at it never fragments them further.
 pub data Version { keeper: Span, others: List<Span> }
 
+pub fn Version.copy_count(self) -> Size { @others.size + 1 }
+
 // Every file that has blocks is in one version, even if it has no other copy.
 pub fn group(files: Catalog, labels: [Block]) -> List<Version> {
   var versions = List<Version>(), by_contents = Map<List<u32>, Size>(), key = List<u32>()
