@@ -176,7 +176,20 @@ test "a run pays for the extents of copies that were shared earlier" with scenar
       Scanned:      1 pass, with a table of 600 B
 
       """
-    expect run_command("dedupe v --min-run 2").exit_code == 0
+    expect run_command("dedupe v --min-run 2").stdout == """
+      Site   Blocks  Freed  Recovered
+      a.ie        6      0        0 B
+      b.ie        6      0        0 B
+      c.ie        6      4   16.0 KiB
+      d.ie        6      0        0 B
+      Total      24      4   16.0 KiB
+
+      Free blocks:  12 -> 16
+      Extents:      4 -> 8
+      Repointed:    0 whole files, and runs in 2 more
+      Scanned:      1 pass, with a table of 600 B
+
+      """
     expect run_command("list v").stdout == """
       a.ie/f\t24576\t0-5
       b.ie/f\t24576\t0-5
