@@ -1,5 +1,5 @@
 import random { Rng }
-import ./catalog { max_blocks }
+import ./catalog { count_extents, max_blocks }
 import ./examples { Example, example, layouts }
 
 fn merged(files: [Str], min_run: MinRun) -> List<List<Block>> {
@@ -223,5 +223,27 @@ test "a run is shared exactly when it pays for the extents of every copy" {
   is_worth = size >= min_run and 2 * size >= copies * (head.size + tail.size) * min_run
   for blocks in after[copies + 1..] {
     expect (blocks[head.size..head.size + size] == after[0][1..=size]) == is_worth
+  }
+}
+
+test "a changed file counts once, and as whole only if it newly shares the kept copy" (
+  seed: u32,
+  minimums: [SmallRun; 3],
+) {
+  var given = much_copied(seed)
+  for min_run in minimums {
+    planned = plan(given.catalog, given.labels, min_run)
+    before = layouts(given.catalog, given.catalog.map)
+    after = layouts(given.catalog, planned.map)
+    var whole_files = 0, partial_files = 0
+    for file, blocks in after {
+      if blocks == before[file] { continue }
+      twins = List.filled_by(after.size, at => at).filter(at => after[at] == blocks)
+      kept = twins.min_by(twin => count_extents(before[twin])) else panic("it's its own twin")
+      if before[file] == before[kept] { partial_files += 1 } else { whole_files += 1 }
+    }
+
+    expect (planned.whole_files, planned.partial_files) == (whole_files, partial_files)
+    given.catalog.map = planned.map
   }
 }
