@@ -32,6 +32,8 @@ SPEC.md is a short brief. Each of these was decided without the owner.
   or in this merge. What sharing those copies frees doesn't count toward the run. So a run of the
   minimum or more can be left alone if its file has copies, or if the kept copy is scattered. One
   that frees exactly half the minimum for each added extent is shared.
+- The report counts a file as whole only if this merge points it at an identical file whose blocks
+  it didn't already share from end to end. Every other file whose blocks change counts under runs.
 - Matches are made of whole, aligned blocks. A file's last block is padded with zeros, and counts.
 - A block is tried against the first 64 places where its bytes are kept. A run that's made only of
   blocks that are kept in more places than that may be missed.

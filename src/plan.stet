@@ -6,8 +6,8 @@ import ./versions
 
 pub data Plan {
   map: List<Block>,
-  whole_files: Size,    // repointed at an identical file
-  partial_files: Size,  // the others that had a run repointed
+  whole_files: Size,    // repointed at an identical file whose blocks they didn't all share already
+  partial_files: Size,  // the others whose blocks changed
 }
 
 pub fn plan(files: Catalog, labels: [Block], min_run: MinRun) -> Plan {
@@ -15,11 +15,15 @@ pub fn plan(files: Catalog, labels: [Block], min_run: MinRun) -> Plan {
   var map = copy files.map
   runs.share(all, edit map, labels, min_run)
   for version in all { version.share(edit map) }
-  Plan {
-    whole_files: all.sum(
-      version => version.others.count(file => file.of(map) != file.of(files.map))
-    ),
-    partial_files: all.count(version => version.keeper.of(map) != version.keeper.of(files.map)),
-    map,
+
+  var whole_files = 0, partial_files = 0
+  for version in all {
+    for file in [version.keeper] + version.others {
+      was = file.of(files.map)
+      if file.of(map) == was { continue }
+      if was == version.keeper.of(files.map) { partial_files += 1 } else { whole_files += 1 }
+    }
   }
+
+  Plan { map, whole_files, partial_files }
 }
