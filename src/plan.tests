@@ -43,6 +43,14 @@ test "a run isn't worth splitting a hundred copies, whenever they were shared" {
   expect Set.of(map).size == 20
 }
 
+// The versions tie. The first file is scattered, so its version is kept in the last, until the two
+// are shared. The run is only worth its extents where it starts a file.
+test "a second merge changes nothing, though sharing copies has changed which is first" {
+  var given = example(["x abcy", "abcz", "abcz", "xabcy"])
+  given.catalog.map = plan(given.catalog, given.labels, 3).map
+  expect plan(given.catalog, given.labels, 3).map == given.catalog.map
+}
+
 test "a file shares a run with itself" {
   expect merged(["abcxabc"], 3) == [[0, 1, 2, 3, 0, 1, 2]]
   expect merged(["0".repeat(16)], 4)[0] == [0, 1, 2, 3, 0, 1, 2, 3, 0, 1, 2, 3, 0, 1, 2, 3]
