@@ -115,20 +115,22 @@ fn tangle(seed: Int) -> Example {
   example(tangled_files(edit rng).map(file => file[..]))
 }
 
+fn scattered(file: Str, edit rng: Rng) -> Text {
+  var spaced = ""
+  for letter in file.replace(" ", "").bytes {
+    if rng.chance(0.2) { spaced.push(' ') }
+    spaced.push(letter)
+  }
+
+  spaced
+}
+
 // Tangled files with several copies of each, in any order. Each copy is scattered in its own way.
 fn much_copied(seed: Int) -> Example {
   var rng = random.new(seed), copies = List<Text>()
   most_copies = rng.between(2, 7)
   for file in tangled_files(edit rng) {
-    for _ in 0..=rng.below(most_copies) {
-      var scattered = ""
-      for letter in file.replace(" ", "").bytes {
-        if rng.chance(0.2) { scattered.push(' ') }
-        scattered.push(letter)
-      }
-
-      copies.push(scattered)
-    }
+    for _ in 0..=rng.below(most_copies) { copies.push(scattered(file, edit rng)) }
   }
 
   rng.shuffle(edit copies)
@@ -173,7 +175,7 @@ test "merging again and again, with any minimums, keeps the rules" (
   seed: u32,
   minimums: [SmallRun; 3],
 ) {
-  var given = tangle(seed)
+  var given = if each(false, true) { much_copied(seed) } else { tangle(seed) }
   for min_run in minimums {
     map = plan(given.catalog, given.labels, min_run).map
     expect_rules(given, map, min_run)
@@ -254,4 +256,28 @@ test "a changed file counts once, and as whole only if it newly shares the kept 
     expect (planned.whole_files, planned.partial_files) == (whole_files, partial_files)
     given.catalog.map = planned.map
   }
+}
+
+// Versions that overlap and have the same number of copies, so that they often tie for preference.
+fn tied(seed: Int) -> Example {
+  var rng = random.new(seed), files = List<Text>()
+  copies = rng.between(1, 4)
+  for _ in 0..rng.between(2, 5) {
+    file = "abcdefghij"[rng.below(4)..10 - rng.below(4)]
+    version = ["", "<", "("][rng.below(3)] + file + ["", ">", ")"][rng.below(3)]
+    for _ in 0..copies { files.push(scattered(version, edit rng)) }
+  }
+
+  rng.shuffle(edit files)
+  example(files.map(file => file[..]))
+}
+
+test "a second merge changes nothing, however the versions tie" (seed: u32) {
+  min_run = each(1..=5)
+  var given = tied(seed)
+  map = plan(given.catalog, given.labels, min_run).map
+  expect_rules(given, map, min_run)
+  given.catalog.map = map
+  expect plan(given.catalog, given.labels, min_run)
+    == Plan { map, whole_files: 0, partial_files: 0 }
 }
