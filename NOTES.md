@@ -23,11 +23,14 @@ SPEC.md is a short brief. Each of these was decided without the owner.
    adds across the whole volume.
 8. In any merge, first or later, twice the rise in free blocks is at least the minimum times the
    rise in extents.
+9. A second merge with the same minimum changes nothing.
 
 ## Other rules
 - Of identical files, the copy in the fewest extents is kept, and then the first.
 - Of files that share a run, the one in the fewest extents is kept whole, then the one with the most
   identical copies, and then the first. A file can also share a run with an earlier part of itself.
+- "First" there goes by the copy of each file that's kept. When that order has nothing more to share,
+  the merge goes on by each file's first copy, as a second merge would.
 - A run's extents count in every identical copy of its file, whether the copies were shared earlier
   or in this merge. What sharing those copies frees doesn't count toward the run. So a run of the
   minimum or more can be left alone if its file has copies, or if the kept copy is scattered. One

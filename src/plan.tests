@@ -51,6 +51,11 @@ test "a second merge changes nothing, though sharing copies has changed which is
   expect plan(given.catalog, given.labels, 3).map == given.catalog.map
 }
 
+test "of versions that tie, the one whose kept copy is first is left whole" {
+  expect merged(["a bcy", "abcz", "abcz", "abcy"], 3)
+    == [[5, 6, 7, 16], [5, 6, 7, 8], [5, 6, 7, 8], [5, 6, 7, 16]]
+}
+
 test "a file shares a run with itself" {
   expect merged(["abcxabc"], 3) == [[0, 1, 2, 3, 0, 1, 2]]
   expect merged(["0".repeat(16)], 4)[0] == [0, 1, 2, 3, 0, 1, 2, 3, 0, 1, 2, 3, 0, 1, 2, 3]

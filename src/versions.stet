@@ -7,6 +7,13 @@ pub data Version { keeper: Span, others: List<Span> }
 
 pub fn Version.copy_count(self) -> Size { @others.size + 1 }
 
+// Where the first copy starts, whichever is kept.
+pub fn Version.first_start(self) -> Size {
+  var first = @keeper.start
+  for other in @others { first = min(first, other.start) }
+  first
+}
+
 // Every file that has blocks is in one version, even if it has no other copy.
 pub fn group(files: Catalog, labels: [Block]) -> List<Version> {
   var versions = List<Version>(), by_contents = Map<List<u32>, Size>(), key = List<u32>()
