@@ -10,6 +10,9 @@ SPEC.md is a short brief. Each of these was decided without the owner.
   it. The catalog and the block map are in memory too, and grow with the volume.
 - **Which site recovers a block that several sites had shared?** Here it's the first by name, so
   that each block is counted once. The site whose copy is kept recovers nothing for it.
+- **Which of two files with identical copies is "first"?** Here each is placed by its kept copy. But
+  a second merge would place it by its first copy, and must change nothing. So when the one order
+  has no more to share, a merge goes on in the other.
 
 ## Rules that must always hold
 1. Every file reads the same after a merge as it did before.
@@ -29,8 +32,6 @@ SPEC.md is a short brief. Each of these was decided without the owner.
 - Of identical files, the copy in the fewest extents is kept, and then the first.
 - Of files that share a run, the one in the fewest extents is kept whole, then the one with the most
   identical copies, and then the first. A file can also share a run with an earlier part of itself.
-- "First" there goes by the copy of each file that's kept. When that order has nothing more to share,
-  the merge goes on by each file's first copy, as a second merge would.
 - A run's extents count in every identical copy of its file, whether the copies were shared earlier
   or in this merge. What sharing those copies frees doesn't count toward the run. So a run of the
   minimum or more can be left alone if its file has copies, or if the kept copy is scattered. One

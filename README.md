@@ -70,7 +70,10 @@ The scan gives each block a *label*, which blocks with the same bytes have in co
 - **Runs.** A run has equal labels throughout, stays inside its files, and can't be made longer at
   either end. The search never repoints a run that's shorter than the minimum. That a file which is
   repointed whole has an identical twin is only tested.
-- **The saving.** For a map that passes the check, the sites' savings add up to the rise in free
+- **Extents.** A new block map is saved only if twice the rise in free blocks is at least the minimum
+  times the rise in extents. This is checked on every merge, for the volume as a whole. That the
+  planner passes the check, and the counting of extents, are only tested.
+- **The saving.** For a map that takes no free block, the sites' savings add up to the rise in free
   blocks, and none is negative. Which site gets each block, and the printing, are only tested.
 - **Memory.** The table's slots always fit in the allowance that it was made with, and adding a
   fingerprint never allocates, even when the table is full.
@@ -79,8 +82,9 @@ The scan gives each block a *label*, which blocks with the same bytes have in co
 ## What's only tested
 
 - Every match is found at any allowance, and blocks whose fingerprints collide stay apart.
-- Which copy is kept, which runs are chosen, and that they pay for their extents. Generated volumes
-  are checked against the rules and against a plain model.
+- Which copy is kept, which runs are chosen, and that each pays for its extents in every copy of its
+  file. Generated volumes are checked against the rules and against a plain model.
+- Which repointed files the report counts as whole, and which under runs.
 - A second merge with the same minimum changes nothing.
 - A kill, a power cut or a failing disk at each step of a merge, and commands that run at once.
 - A catalog reads back as it was saved, and a damaged one is refused.
