@@ -41,7 +41,6 @@ SPEC.md is a short brief. Each of these was decided without the owner.
 - Matches are made of whole, aligned blocks. A file's last block is padded with zeros, and counts.
 - A block is tried against the first 64 places where its bytes are kept. A run that's made only of
   blocks that are kept in more places than that may be missed.
-- A block whose fingerprint collides with an earlier, different block's isn't shared in that run.
 - A merge never takes a free block, so a higher minimum later on doesn't undo earlier sharing.
 - Freed blocks keep their bytes, and the image file doesn't get smaller.
 - Blocks have no checksums. If the newer of the two headers is damaged, the volume reads as it did

@@ -17,6 +17,7 @@ pub type Survey {
   pub readonly labels: List<Block>,  // by block, with `no_block` for a free one
   pub readonly passes: Size = 0,
   pub readonly table_bytes: Size,
+  collisions: Map<Block, Block> = Map(),  // the next block with its fingerprint, but other bytes
 }
 
 // A block, and an earlier one with the same fingerprint.
@@ -82,8 +83,31 @@ fn look_up(edit table: Table, blocks: [Block], keys: [u64]) -> List<Candidate> {
   candidates
 }
 
-fn Survey.label(edit self, opened: Volume, candidates: [Candidate]) {
-  labels = cores
+// A block whose fingerprint matched by chance is tried against the others that did, so the labels
+// don't depend on the seed. If they did, a second merge could find more than the first.
+fn Survey.label(edit self, opened: Volume, take candidates: List<Candidate>) {
+  var pending = candidates
+  while not pending.is_empty() {
+    labels = compare_all(opened, pending)
+    var retries = List<Candidate>()
+    for at, candidate in pending {
+      if labels[at] == candidate.block {
+        next = @collisions.get_or_insert(candidate.original, candidate.block)
+        if next != candidate.block {
+          retries.push(Candidate { block: candidate.block, original: next })
+          continue
+        }
+      }
+
+      @labels[candidate.block] = labels[at]
+    }
+
+    pending = retries
+  }
+}
+
+fn compare_all(opened: Volume, candidates: [Candidate]) -> List<Block> {
+  cores
     .map(candidates.chunks(blocks_per_read).list(), piece => {
       bytes = opened.read_blocks(piece.map(candidate => candidate.block))
       original_bytes = opened.read_blocks(piece.map(candidate => candidate.original))
@@ -92,11 +116,8 @@ fn Survey.label(edit self, opened: Volume, candidates: [Candidate]) {
       })
     })
     .flatten()
-
-  for at, candidate in candidates { @labels[candidate.block] = labels[at] }
 }
 
-// A block whose fingerprint matched by chance is its own label, and so is never shared.
 fn Candidate.label(self, bytes: [u8], original_bytes: [u8]) -> Block {
   claim result == @block or (result == @original and bytes == original_bytes)
 

@@ -45,13 +45,19 @@ test "blocks that differ in one byte stay apart, even if every fingerprint is th
   expect survey_with(opened, 24, _ => 42).labels == [0, 1, 0, 3]
 }
 
-test "with a poor fingerprint, a label still names an equal block" (
+// Otherwise a second merge, with another seed, would share what the first had left.
+test "copies of a block whose fingerprint collides are still found" {
+  opened = volume_of([1, 2, 3, 2, 1, 3], in_order(6))
+  expect survey_with(opened, 24, _ => 42).labels == [0, 1, 2, 1, 0, 2]
+}
+
+test "with a poor fingerprint, a label is still the first block with its bytes" (
   some_marks: List<Mark>,
   allowance: SmallAllowance,
 ) {
   marks = some_marks.map(mark => u8(mark))
   opened = volume_of(marks, in_order(marks.size))
   for block, label in survey_with(opened, allowance, bytes => u64(bytes[0] % 4) << 62).labels {
-    expect marks[label] == marks[block]
+    expect marks.find(marks[block]) == Int(label)
   }
 }
