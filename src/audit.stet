@@ -1,6 +1,6 @@
 // The last word on a plan. The planner is clever, so nothing is saved until this plain check
 // agrees.
-import ./catalog { Block, Catalog }
+import ./catalog { Block, PlacedFile, extent_count, extent_total }
 import ./matches { MinRun }
 import ./space
 
@@ -25,10 +25,19 @@ pub fn is_safe(before: [Block], after: [Block], labels: [Block]) -> Bool {
 
 // Whether the whole volume would gain half the minimum in free blocks for each extent that it
 // gains.
-pub fn pays_for_extents(before: Catalog, after: [Block], min_run: MinRun) -> Bool {
-  freed =
-    space.count_free(after, before.block_count) - space.count_free(before.map, before.block_count)
-  added = Catalog { ..before, map: after }.extent_count() - before.extent_count()
+pub fn pays_for_extents(
+  files: [PlacedFile],
+  before: [Block],
+  after: [Block],
+  block_count: Size,
+  min_run: MinRun,
+) -> Bool {
+  claim result
+    == (2 * (space.count_free(after, block_count) - space.count_free(before, block_count))
+      >= (extent_total(files, after) - extent_total(files, before)) * min_run)
+
+  freed = space.count_free(after, block_count) - space.count_free(before, block_count)
+  added = extent_count(files, after) - extent_count(files, before)
   2 * freed >= i128(added) * min_run
 }
 

@@ -21,6 +21,8 @@ pub data Catalog { sites: List<Site>, map: List<Block>, block_count: Size }
 // The positions of one file.
 pub data Span { start: Size, end: Size } where start <= end
 
+pub data PlacedFile { size: FileSize, span: Span }
+
 // Blocks that lie side by side on the volume, and so can be read in one go.
 pub data Extent { first: Block, count: u32 }
 
@@ -43,11 +45,80 @@ pub fn Catalog.each_file<E>(self, visit: fn(Site, File, Span) fails E) fails E {
   }
 }
 
+// Every site's files, in order, without their names.
+pub fn lay_out(sites: [Site]) -> List<PlacedFile> {
+  claim result.map(file => file.size) == sites.flat_map(site => site.file_sizes())
+  claim is_end_to_end(result)
+
+  var placed = List<PlacedFile>(), start = 0
+  sizes = sites.flat_map(site => site.file_sizes())
+  placed.reserve(sizes.size)
+  for n, size in sizes {
+    invariant placed.map(file => file.size) == sizes[..n]
+    invariant is_end_to_end(placed) and start == start_of(placed, n)
+
+    end = start + size.ceil_div(block_size)
+    placed.push(PlacedFile { size, span: Span { start, end } })
+    start = end
+  }
+
+  placed
+}
+
+fn Site.file_sizes(self) -> List<FileSize> { @files.map(file => file.size) }
+
+// Whether each file starts where the last one ends, and has just enough blocks for its bytes.
+pub spec fn is_end_to_end(files: [PlacedFile]) -> Bool {
+  every n, file in files {
+    file.span.start == start_of(files, n)
+      and 0 <= file.span.size() * block_size - file.size < block_size
+  }
+}
+
+pub spec fn start_of(files: [PlacedFile], n: Int) -> Int {
+  if 0 < n <= files.size { files[n - 1].span.end } else { 0 }
+}
+
 // The number of separate reads that it takes to read every file, which measures fragmentation.
-pub fn Catalog.extent_count(self) -> Size {
+pub fn extent_count(files: [PlacedFile], map: [Block]) -> Size {
+  claim result == extent_total(files, map)
+
+  is_first = first_positions(files, map.size)
   var count = 0
-  @each_file((_, _, span) => count += count_extents(span.of(@map)))
+  for at in 0..map.size {
+    invariant count == range_list(0, at).count(each => starts_extent(files, map, each))
+
+    count += Int(at == 0 or is_first[at] or not follows(map[at - 1], map[at]))
+  }
+
   count
+}
+
+pub spec fn extent_total(files: [PlacedFile], map: [Block]) -> Int {
+  range_list(0, map.size).count(at => starts_extent(files, map, at))
+}
+
+// An extent starts with each file, and wherever a block isn't the one after the last.
+pub spec fn starts_extent(files: [PlacedFile], map: [Block], at: Int) -> Bool {
+  not 0 < at < map.size or starts_file(files, at) or map[at] != map[at - 1] + 1
+}
+
+pub spec fn starts_file(files: [PlacedFile], at: Int) -> Bool {
+  any file in files { file.span.start == at }
+}
+
+// Says of each position whether a file starts there.
+pub fn first_positions(files: [PlacedFile], position_count: Size) -> List<Bool> {
+  claim result.size == position_count
+  claim every at, is_first in result { is_first == starts_file(files, at) }
+
+  var is_first = List.filled(position_count, false)
+  for file in files {
+    // An empty file at the very end has no position.
+    if file.span.start < position_count { is_first[file.span.start] = true }
+  }
+
+  is_first
 }
 
 pub fn extents(blocks: [Block]) -> List<Extent> {
@@ -62,8 +133,16 @@ pub fn extents(blocks: [Block]) -> List<Extent> {
 }
 
 pub fn count_extents(blocks: [Block]) -> Size {
+  claim result == extent_total([], blocks)
+
   var count = min(blocks.size, 1)
-  for at in 1..blocks.size { count += Int(not follows(blocks[at - 1], blocks[at])) }
+  for at in 1..blocks.size {
+    invariant count
+      == range_list(0, min(at, blocks.size)).count(each => starts_extent([], blocks, each))
+
+    count += Int(not follows(blocks[at - 1], blocks[at]))
+  }
+
   count
 }
 

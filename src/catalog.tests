@@ -21,6 +21,23 @@ test "extents are counted as they're listed" (small: List<SmallBlock>) {
   expect count_extents(blocks) == extents(blocks).size
 }
 
+type SmallSize = Int where 0 <= it <= 3 * block_size
+
+test "a merge sees the same files and extents as the commands that read them" (
+  sites: List<List<SmallSize>>,
+  step: SmallBlock,
+) {
+  all = sites.flat_map(sizes => one_site(sizes.map(size => FileSize(size))))
+  map = List.filled_by(all.sum(site => site.block_count()), at => Block(at % (step + 1)))
+  var placed = List<PlacedFile>(), listed = 0
+  Catalog { sites: all, map, block_count: 6 }.each_file((_, file, span) => {
+    placed.push(PlacedFile { size: file.size, span })
+    listed += extents(span.of(map)).size
+  })
+
+  expect lay_out(all) == placed and extent_count(placed, map) == listed
+}
+
 test "a catalog reads back as it was written" (blocks: List<SmallBlock>) {
   catalog = Catalog {
     sites: one_site([0, blocks.size * block_size]),

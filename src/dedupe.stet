@@ -3,7 +3,7 @@ import io
 import printf
 import unicode
 import ./audit
-import ./catalog { Catalog, block_size }
+import ./catalog { Catalog, PlacedFile, block_size, extent_count, lay_out }
 import ./fingerprints { Allowance }
 import ./matches { MinRun }
 import ./plan { Plan }
@@ -19,7 +19,13 @@ pub fn dedupe(image: Path, min_run: MinRun, allowance: Allowance, is_dry_run: Bo
   }
 
   claim before volume.Volume.commit(target, map) {
-    audit.pays_for_extents(target.catalog, map, min_run)
+    audit.pays_for_extents(
+      lay_out(target.catalog.sites),
+      target.catalog.map,
+      map,
+      target.catalog.block_count,
+      min_run,
+    )
   }
 
   claim if is_dry_run {
@@ -35,16 +41,19 @@ pub fn dedupe(image: Path, min_run: MinRun, allowance: Allowance, is_dry_run: Bo
 
   var opened = if is_dry_run { volume.open_to_read(image) } else { volume.open_to_edit(image) }
   found = survey.survey(opened, allowance, u64(Random.below(Int.max_value())))
+  files = lay_out(opened.catalog.sites)
   planned = plan.plan(opened.catalog, found.labels, min_run)
   if not audit.is_safe(opened.catalog.map, planned.map, found.labels) {
     panic("the plan would change what a file holds, so nothing was saved")
   }
 
-  if not audit.pays_for_extents(opened.catalog, planned.map, min_run) {
+  if not audit.pays_for_extents(
+    files, opened.catalog.map, planned.map, opened.catalog.block_count, min_run,
+  ) {
     panic("the plan would add more extents than it pays for, so nothing was saved")
   }
 
-  var text = report(opened.catalog, planned, found)
+  var text = report(opened.catalog, files, planned, found)
   if is_dry_run {
     text.add("This was a dry run, so nothing was changed.\n")
   } else if planned.map != opened.catalog.map {
@@ -54,7 +63,7 @@ pub fn dedupe(image: Path, min_run: MinRun, allowance: Allowance, is_dry_run: Bo
   text
 }
 
-fn report(before: Catalog, planned: Plan, found: Survey) -> Text {
+fn report(before: Catalog, files: [PlacedFile], planned: Plan, found: Survey) -> Text {
   sizes = before.sites.map(site => site.block_count())
   saved = space.savings(sizes, before.map, planned.map, before.block_count)
   var rows: List<List<Text>> = [["Site", "Blocks", "Freed", "Recovered"]]
@@ -63,14 +72,15 @@ fn report(before: Catalog, planned: Plan, found: Survey) -> Text {
 
   free_before = space.count_free(before.map, before.block_count)
   free_after = space.count_free(planned.map, before.block_count)
-  extents_after = Catalog { ..before, map: planned.map }.extent_count()
+  extents_before = extent_count(files, before.map)
+  extents_after = extent_count(files, planned.map)
   table = unicode.format_table(rows, [:left, :right, :right, :right])
   whole_files = planned.whole_files.with_noun("whole file", "whole files")
   table_size = printf.format_size(found.table_bytes, :binary)
   """
     {table}
     Free blocks:  {change_text(free_before, free_after)}
-    Extents:      {change_text(before.extent_count(), extents_after)}
+    Extents:      {change_text(extents_before, extents_after)}
     Repointed:    {whole_files}, and runs in {planned.partial_files.with_commas()} more
     Scanned:      {found.passes.with_noun("pass", "passes")}, with a table of {table_size}
 

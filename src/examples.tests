@@ -1,5 +1,5 @@
 // Small catalogs for tests, written with a letter for each block's contents.
-import ./catalog { Block, Catalog, File, Site, block_size }
+import ./catalog { Block, Catalog, File, Site, block_size, extents }
 
 pub data Example { catalog: Catalog, labels: List<Block> }
 
@@ -29,4 +29,9 @@ pub fn layouts(files: Catalog, map: [Block]) -> List<List<Block>> {
   var found = List<List<Block>>()
   files.each_file((_, _, span) => found.push(copy map[span.start..span.end]))
   found
+}
+
+// Counts the extents that `list` would print, which the merge's own count has no part in.
+pub fn listed_extents(files: Catalog, map: [Block]) -> Size {
+  layouts(files, map).sum(blocks => extents(blocks).size)
 }

@@ -57,10 +57,11 @@ fn extent_text(extent: Extent) -> Text {
 
 pub fn status(shown: Catalog) -> Text {
   free = space.count_free(shown.map, shown.block_count)
+  extents = catalog.extent_count(catalog.lay_out(shown.sites), shown.map)
   """
     Sites:     {shown.sites.size.with_commas()}
     Files:     {shown.sites.sum(site => site.files.size).with_commas()}
-    Extents:   {shown.extent_count().with_commas()}
+    Extents:   {extents.with_commas()}
     Contents:  {blocks_text(shown.map.size)}
     Used:      {blocks_text(shown.block_count - free)}
     Free:      {blocks_text(free)}

@@ -1,6 +1,6 @@
 import random { Rng }
 import ./catalog { count_extents, max_blocks }
-import ./examples { Example, example, layouts }
+import ./examples { Example, example, layouts, listed_extents }
 
 fn merged(files: [Str], min_run: MinRun) -> List<List<Block>> {
   given = example(files)
@@ -39,7 +39,7 @@ test "a run isn't worth splitting a hundred copies, whenever they were shared" {
   var given = two_releases()
   if each(false, true) { given.catalog.map = plan(given.catalog, given.labels, 9).map }
   map = plan(given.catalog, given.labels, 8).map
-  expect Catalog { ..given.catalog, map }.extent_count() == 200
+  expect listed_extents(given.catalog, map) == 200
   expect Set.of(map).size == 20
 }
 
@@ -197,14 +197,13 @@ test "every two extents that a merge adds have freed at least the minimum" (
   given = tangle(seed)
   map = plan(given.catalog, given.labels, min_run).map
   freed = given.catalog.map.size - Set.of(map).size
-  added = Catalog { ..given.catalog, map }.extent_count() - given.catalog.extent_count()
+  added = listed_extents(given.catalog, map) - listed_extents(given.catalog, given.catalog.map)
   expect 2 * freed >= added * min_run
 }
 
 fn expect_extents_paid_for(files: Catalog, before: [Block], after: [Block], min_run: MinRun) {
   freed = Set.of(before).size - Set.of(after).size
-  added =
-    Catalog { ..files, map: after }.extent_count() - Catalog { ..files, map: before }.extent_count()
+  added = listed_extents(files, after) - listed_extents(files, before)
   expect 2 * freed >= added * min_run
   expect freed > 0 or after == before
 }
