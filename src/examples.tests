@@ -1,5 +1,5 @@
 // Small catalogs for tests, written with a letter for each block's contents.
-import ./catalog { Block, Catalog, File, Site, block_size, extents }
+import ./catalog { Block, Catalog, File, Site, block_size, extents, no_block }
 
 pub data Example { catalog: Catalog, labels: List<Block> }
 
@@ -34,4 +34,12 @@ pub fn layouts(files: Catalog, map: [Block]) -> List<List<Block>> {
 // Counts the extents that `list` would print, which the merge's own count has no part in.
 pub fn listed_extents(files: Catalog, map: [Block]) -> Size {
   layouts(files, map).sum(blocks => extents(blocks).size)
+}
+
+// Returns the volume as a later merge finds it. Its survey doesn't see the blocks that were freed,
+// so each label is the first block with those bytes that's still in use.
+pub fn Example.after(self, map: [Block]) -> Example {
+  var labels = List.filled(@labels.size, no_block), firsts = Map<Block, Block>()
+  for block in map.sorted() { labels[block] = firsts.get_or_insert(@labels[block], block) }
+  Example { catalog: Catalog { ..@catalog, map: copy map }, labels }
 }

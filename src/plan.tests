@@ -47,7 +47,7 @@ test "a run isn't worth splitting a hundred copies, whenever they were shared" {
 // are shared. The run is only worth its extents where it starts a file.
 test "a second merge changes nothing, though sharing copies has changed which is first" {
   var given = example(["x abcy", "abcz", "abcz", "xabcy"])
-  given.catalog.map = plan(given.catalog, given.labels, 3).map
+  given = given.after(plan(given.catalog, given.labels, 3).map)
   expect plan(given.catalog, given.labels, 3).map == given.catalog.map
 }
 
@@ -184,7 +184,7 @@ test "merging again and again, with any minimums, keeps the rules" (
   for min_run in minimums {
     map = plan(given.catalog, given.labels, min_run).map
     expect_rules(given, map, min_run)
-    given.catalog.map = map
+    given = given.after(map)
     expect plan(given.catalog, given.labels, min_run)
       == Plan { map, whole_files: 0, partial_files: 0 }
   }
@@ -218,7 +218,7 @@ test "in any merge, the runs pay for their extents with no help from identical f
     map = plan(given.catalog, given.labels, min_run).map
     expect_extents_paid_for(given.catalog, given.catalog.map, map, min_run)
     expect_extents_paid_for(given.catalog, without_runs, map, min_run)
-    given.catalog.map = map
+    given = given.after(map)
   }
 }
 
@@ -258,7 +258,7 @@ test "a changed file counts once, and as whole only if it newly shares the kept 
     }
 
     expect (planned.whole_files, planned.partial_files) == (whole_files, partial_files)
-    given.catalog.map = planned.map
+    given = given.after(planned.map)
   }
 }
 
@@ -281,7 +281,7 @@ test "a second merge changes nothing, however the versions tie" (seed: u32) {
   var given = tied(seed)
   map = plan(given.catalog, given.labels, min_run).map
   expect_rules(given, map, min_run)
-  given.catalog.map = map
+  given = given.after(map)
   expect plan(given.catalog, given.labels, min_run)
     == Plan { map, whole_files: 0, partial_files: 0 }
 }

@@ -17,28 +17,11 @@ pub fn share(all: [Version], edit map: [Block], labels: [Block], min_run: MinRun
     for block in version.keeper.of(map) { users[block] += 1 }
   }
 
-  share_in_rounds(all, version => version.keeper.start, edit map, edit users, labels, min_run)
-
-  // Once a version's copies are shared, a second merge keeps the first, and so may break a tie
-  // between versions the other way. Whatever it would share has to be shared now.
-  if all.any(version => version.first_start() != version.keeper.start) {
-    share_in_rounds(all, version => version.first_start(), edit map, edit users, labels, min_run)
-  }
-}
-
-// Sharing one run can make another worthwhile. Going round until none is left means that a second
-// merge has nothing to do, and it ends because each run frees a block.
-fn share_in_rounds(
-  all: [Version],
-  position: fn(Version) -> Size,
-  edit map: [Block],
-  edit users: [u32],
-  labels: [Block],
-  min_run: MinRun,
-) {
+  // Sharing one run can make another worthwhile, so this goes round until none is left. It ends
+  // because each run frees a block.
   loop {
     var kept = KeptCopies.new(labels.size), shared = 0
-    for at in by_preference(all, position, map, min_run) {
+    for at in by_preference(all, map, min_run) {
       shared += share_in_file(all[at], edit kept, edit map, edit users, labels, min_run)
     }
 
@@ -47,18 +30,13 @@ fn share_in_rounds(
 }
 
 // The least fragmented file is left whole. Next comes the one with the most copies, since they'd
-// all be split with it, and then the first by `position`. Returns indexes in `all`.
-fn by_preference(
-  all: [Version],
-  position: fn(Version) -> Size,
-  map: [Block],
-  min_run: MinRun,
-) -> List<Size> {
+// all be split with it, and then the one whose keeper is first. Returns indexes in `all`.
+fn by_preference(all: [Version], map: [Block], min_run: MinRun) -> List<Size> {
   var ranked = List<(Size, Int, Size, Size)>()
   for at, version in all {
     file = version.keeper
     if file.size() < min_run { continue }
-    ranked.push((count_extents(file.of(map)), -version.copy_count(), position(version), at))
+    ranked.push((count_extents(file.of(map)), -version.copy_count(), file.start, at))
   }
 
   ranked.sort()

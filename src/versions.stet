@@ -1,5 +1,5 @@
 // Groups the files that are identical from end to end, and chooses which copy of each to keep.
-import ./catalog { Block, Catalog, Span, block_size, count_extents }
+import ./catalog { Block, PlacedFile, Span, block_size, count_extents }
 
 // The keeper is the copy in the fewest extents, or the first of those. So pointing the other copies
 // at it never fragments them further.
@@ -7,31 +7,24 @@ pub data Version { keeper: Span, others: List<Span> }
 
 pub fn Version.copy_count(self) -> Size { @others.size + 1 }
 
-// Where the first copy starts, whichever is kept.
-pub fn Version.first_start(self) -> Size {
-  var first = @keeper.start
-  for other in @others { first = min(first, other.start) }
-  first
-}
-
 // Every file that has blocks is in one version, even if it has no other copy.
-pub fn group(files: Catalog, labels: [Block]) -> List<Version> {
+pub fn group(files: [PlacedFile], map: [Block], labels: [Block]) -> List<Version> {
   var versions = List<Version>(), by_contents = Map<List<u32>, Size>(), key = List<u32>()
-  files.each_file((_, file, span) => {
-    if span.size() == 0 { return }
+  for file in files {
+    if file.span.size() == 0 { continue }
 
     // The zeros that pad a last block look like contents, so the size is part of the key.
     key.clear()
     key.push(u32(file.size % block_size))
-    for block in span.of(files.map) { key.push(labels[block]) }
+    for block in file.span.of(map) { key.push(labels[block]) }
 
     if by_contents.get(key) is some(known) {
-      versions[known].add(span, files.map)
+      versions[known].add(file.span, map)
     } else {
       by_contents[key] = versions.size
-      versions.push(Version { keeper: span, others: [] })
+      versions.push(Version { keeper: file.span, others: [] })
     }
-  })
+  }
 
   versions
 }

@@ -1,8 +1,12 @@
+import ./catalog { lay_out }
 import ./examples { Example, example, layouts }
 
 fn shared(given: Example) -> List<List<Block>> {
   var map = copy given.catalog.map
-  for version in group(given.catalog, given.labels) { version.share(edit map) }
+  for version in group(lay_out(given.catalog.sites), given.catalog.map, given.labels) {
+    version.share(edit map)
+  }
+
   layouts(given.catalog, map)
 }
 
