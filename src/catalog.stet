@@ -122,14 +122,29 @@ pub fn first_positions(files: [PlacedFile], position_count: Size) -> List<Bool> 
 }
 
 pub fn extents(blocks: [Block]) -> List<Extent> {
+  claim blocks_in(result) == blocks and every extent in result { extent.count > 0 }
+
   var found = List<Extent>(), start = 0
   for end in 1..=blocks.size {
+    invariant start < end and blocks_in(found) == blocks[..start]
+    invariant every at in start..min(end, blocks.size) { blocks[at] == blocks[start] + at - start }
+
     if end < blocks.size and follows(blocks[end - 1], blocks[end]) { continue }
     found.push(Extent { first: blocks[start], count: u32(end - start) })
     start = end
   }
 
   found
+}
+
+pub spec fn blocks_in(listed: [Extent]) -> [Int] {
+  claim result.size == listed.sum(extent => Int(extent.count))
+  claim every extent in listed {
+    extent.count == 0 or result.has(extent.first + extent.count - 1)
+  }
+
+  last = listed.last() else return []
+  blocks_in(listed[..listed.size - 1]) + range_list(last.first, last.first + last.count)
 }
 
 pub fn count_extents(blocks: [Block]) -> Size {
@@ -153,11 +168,35 @@ data Saved { sites: List<Site>, extents: List<Extent> }
 Saved is Bytes { is_saved = true }
 
 pub fn Catalog.encode(self) -> List<u8> {
+  claim if @is_sound() {
+    if decode(result, @block_count) returns read_back { read_back == self }
+  }
+
   bytes.encode(Saved { sites: @sites, extents: extents(@map) })
 }
 
-// Returns none unless the map has a block of the volume for each position, and no more.
+// Whether the map has a block of the volume for each position, and no more.
+pub spec fn Catalog.is_sound(self) -> Bool { fits(@sites, @map, @block_count) }
+
+spec fn fits(sites: [Site], map: [Int], block_count: Int) -> Bool {
+  map.size == sites.sum(site => site.files.sum(file => file.size.ceil_div(block_size)))
+    and map.size <= max_blocks
+    and block_count <= max_blocks
+    and every block in map { block < block_count }
+}
+
+// Returns none unless the catalog is sound.
 pub fn decode(encoded: [u8], block_count: Size) -> Catalog? {
+  claim if result is some(decoded) { decoded.is_sound() and decoded.block_count == block_count }
+  claim if bytes.try_decode<Saved>(encoded) is some(saved) {
+    if fits(saved.sites, blocks_in(saved.extents), block_count)
+        and every extent in saved.extents { extent.count > 0 } {
+      result is some(decoded)
+        and decoded.sites == saved.sites
+        and decoded.map == blocks_in(saved.extents)
+    }
+  }
+
   Saved { sites, extents: saved_extents } = try bytes.try_decode<Saved>(encoded)
   positions = sites.sum(site => site.block_count())
   if positions > max_blocks or block_count > max_blocks { return none }
@@ -165,10 +204,17 @@ pub fn decode(encoded: [u8], block_count: Size) -> Catalog? {
 
   var map = List<Block>()
   map.reserve(positions)
-  for extent in saved_extents {
+  for n, extent in saved_extents {
+    invariant map == blocks_in(saved_extents[..n])
+
     end = Int(extent.first) + Int(extent.count)
+    prove extent.count == 0 or blocks_in(saved_extents).has(end - 1)
     if end > block_count { return none }
-    for block in Int(extent.first)..end { map.push(u32(block)) }
+    for block in Int(extent.first)..end {
+      invariant map == blocks_in(saved_extents[..n]) + range_list(extent.first, block)
+
+      map.push(u32(block))
+    }
   }
 
   Catalog { sites, map, block_count }

@@ -114,6 +114,7 @@ fn write_new<E>(image: io.File, fill: fn(fn([u8]) fails io.Error) -> Catalog fai
 
 // An open volume, which is locked until it's dropped.
 pub type Volume { image: io.File, header: Header, pub readonly catalog: Catalog }
+  claim @catalog.is_sound() and @catalog.block_count == @header.block_count
 
 pub fn open_to_read(path: Path) -> Volume {
   image = io.open(path)
@@ -161,6 +162,17 @@ fn load(take image: io.File) -> Volume {
 
 // Replaces the map, durably.
 pub fn Volume.commit(edit self, map: [Block]) {
+  proved require map.size == @catalog.map.size
+    and every block in map { block < @catalog.block_count }
+
+  // What it writes reads back as the same files with this map.
+  claim if succeeds { publish returned _ }
+  claim before publish(_, written, encoded) {
+    if catalog.decode(encoded, written.block_count) returns read_back {
+      read_back == Catalog { ..old @catalog, map }
+    }
+  }
+
   // It neither overwrites a block nor cuts one off.
   claim before io.File.write_at(_, at, bytes) {
     at + bytes.size <= first_block_at or at >= offset_of(old @header.block_count)
