@@ -1,6 +1,6 @@
 // The last word on a plan. The planner is clever, so nothing is saved until this plain check
 // agrees.
-import ./catalog { Block, PlacedFile, extent_count, extent_total }
+import ./catalog { Block, PlacedFile, extent_count, extent_total, no_block }
 import ./matches { MinRun }
 import ./space
 
@@ -9,7 +9,9 @@ pub fn is_safe(before: [Block], after: [Block], labels: [Block]) -> Bool {
   claim if result { after.size == before.size }
   claim if result {
     every at in 0..after.size {
-      labels[after[at]] == labels[before[at]] and before.has(after[at])
+      labels[after[at]] == labels[before[at]]
+        and labels[after[at]] != no_block
+        and before.has(after[at])
     }
   }
 
@@ -17,7 +19,7 @@ pub fn is_safe(before: [Block], after: [Block], labels: [Block]) -> Bool {
   was_used = space.usage(before, labels.size)
   for at, block in after {
     if block >= labels.size or not was_used[block] { return false }
-    if labels[block] != labels[before[at]] { return false }
+    if labels[block] == no_block or labels[block] != labels[before[at]] { return false }
   }
 
   true
@@ -46,4 +48,8 @@ test "only a move to an equal block that's in use is safe" {
   expect is_safe([0, 1, 2], [0, 1, 2], labels) and is_safe([0, 1, 2], [2, 1, 2], labels)
   expect not is_safe([0, 1, 2], [0, 1, each(1, 3, 4)], labels)
   expect not is_safe([0, 1, 2], [0, 1], labels)
+}
+
+test "blocks that the survey missed aren't taken to be equal" {
+  expect not is_safe([0, 1], [0, 0], [no_block, no_block])
 }

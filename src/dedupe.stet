@@ -13,6 +13,17 @@ import ./volume
 
 // Returns the report.
 pub fn dedupe(image: Path, min_run: MinRun, allowance: Allowance, is_dry_run: Bool) -> Text {
+  // Every part of every file keeps its bytes.
+  claim before volume.Volume.commit(target, map) {
+    every contents: List<u8> {
+      if target.holds(contents) {
+        map.size == target.catalog.map.size and every at, block in map {
+          volume.bytes_of(contents, block) == volume.bytes_of(contents, target.catalog.map[at])
+        }
+      }
+    }
+  }
+
   claim before volume.Volume.commit(target, map) {
     last survey.survey(_, _, _) returned surveyed
       and audit.is_safe(target.catalog.map, map, surveyed.labels) returned true

@@ -8,7 +8,7 @@ import xxh
 import ./catalog { Block, block_size, no_block }
 import ./fingerprints { Allowance, Table }
 import ./space
-import ./volume { Volume, blocks_per_read }
+import ./volume { Volume, blocks_per_read, bytes_of }
 
 // Blocks are compared soon after they're fingerprinted, while the system still has them in memory.
 const blocks_per_batch = 16384
@@ -23,8 +23,27 @@ pub type Survey {
 // A block, and an earlier one with the same fingerprint.
 data Candidate { block: Block, original: Block }
 
+data Comparison { candidate: Candidate, is_equal: Bool }
+
+spec fn Comparison.is_right(self, contents: [u8]) -> Bool {
+  @is_equal == (bytes_of(contents, @candidate.block) == bytes_of(contents, @candidate.original))
+}
+
+// Whether each block that has a label holds the same bytes as the block that the label names.
+pub spec fn labels_are_true(labels: [Block], contents: [u8]) -> Bool {
+  every block, label in labels {
+    label == no_block or bytes_of(contents, block) == bytes_of(contents, label)
+  }
+}
+
 // The seed keeps a customer from preparing blocks that collide with other people's.
 pub fn survey(opened: Volume, allowance: Allowance, seed: u64) -> Survey {
+  claim never uses files except [files.read]
+  claim if succeeds { result.labels.size == opened.catalog.block_count }
+  claim every contents: List<u8> {
+    if succeeds and opened.holds(contents) { labels_are_true(result.labels, contents) }
+  }
+
   survey_with(opened, allowance, bytes => xxh.xxh64(bytes, seed))
 }
 
@@ -33,6 +52,11 @@ fn survey_with(
   allowance: Allowance,
   fingerprint: concurrent fn([u8]) -> u64,
 ) -> Survey {
+  claim if succeeds { result.labels.size == opened.catalog.block_count }
+  claim every contents: List<u8> {
+    if succeeds and opened.holds(contents) { labels_are_true(result.labels, contents) }
+  }
+
   block_count = opened.catalog.block_count
   is_used = space.usage(opened.catalog.map, block_count)
   var table = Table.new(allowance, block_count)
@@ -42,8 +66,16 @@ fn survey_with(
   }
 
   loop {
+    invariant every contents: List<u8> {
+      if opened.holds(contents) { labels_are_true(found.labels, contents) }
+    }
+
     found.passes += 1
     for start in 0..block_count by blocks_per_batch {
+      invariant every contents: List<u8> {
+        if opened.holds(contents) { labels_are_true(found.labels, contents) }
+      }
+
       var batch = List<Block>()
       for block in start..min(start + blocks_per_batch, block_count) {
         if is_used[block] and found.labels[block] == no_block { batch.push(Block(block)) }
@@ -86,42 +118,79 @@ fn look_up(edit table: Table, blocks: [Block], keys: [u64]) -> List<Candidate> {
 // A block whose fingerprint matched by chance is tried against the others that did, so the labels
 // don't depend on the seed. If they did, a second merge could find more than the first.
 fn Survey.label(edit self, opened: Volume, take candidates: List<Candidate>) {
+  claim @labels.size == old @labels.size
+  claim every contents: List<u8> {
+    if succeeds and opened.holds(contents) and labels_are_true(old @labels, contents) {
+      labels_are_true(@labels, contents)
+    }
+  }
+
   var pending = candidates
   while not pending.is_empty() {
-    labels = compare_all(opened, pending)
-    var retries = List<Candidate>()
-    for at, candidate in pending {
-      if labels[at] == candidate.block {
-        next = @collisions.get_or_insert(candidate.original, candidate.block)
-        if next != candidate.block {
-          retries.push(Candidate { block: candidate.block, original: next })
-          continue
+    invariant every contents: List<u8> {
+      if opened.holds(contents) and labels_are_true(old @labels, contents) {
+        labels_are_true(@labels, contents)
+      }
+    }
+
+    comparisons = compare_all(opened, pending)
+    pending.clear()
+    for Comparison { candidate, is_equal } in comparisons {
+      invariant every contents: List<u8> {
+        if opened.holds(contents) and labels_are_true(old @labels, contents) {
+          labels_are_true(@labels, contents)
         }
       }
 
-      @labels[candidate.block] = labels[at]
-    }
+      if is_equal {
+        @labels[candidate.block] = candidate.original
+        continue
+      }
 
-    pending = retries
+      next = @collisions.get_or_insert(candidate.original, candidate.block)
+      if next == candidate.block {
+        @labels[candidate.block] = candidate.block
+      } else {
+        pending.push(Candidate { block: candidate.block, original: next })
+      }
+    }
   }
 }
 
-fn compare_all(opened: Volume, candidates: [Candidate]) -> List<Block> {
-  cores
-    .map(candidates.chunks(blocks_per_read).list(), piece => {
-      bytes = opened.read_blocks(piece.map(candidate => candidate.block))
-      original_bytes = opened.read_blocks(piece.map(candidate => candidate.original))
-      List.filled_by(piece.size, at => {
-        piece[at].label(nth_block(bytes, at), nth_block(original_bytes, at))
-      })
-    })
-    .flatten()
+fn compare_all(opened: Volume, candidates: [Candidate]) -> List<Comparison> {
+  claim every contents: List<u8> {
+    if succeeds and opened.holds(contents) {
+      every made in result { made.is_right(contents) }
+    }
+  }
+
+  pieces = cores.map(candidates.chunks(blocks_per_read).list(), piece => compare(opened, piece))
+  prove every contents: List<u8> {
+    if opened.holds(contents) {
+      every piece in pieces {
+        every made in piece { made.is_right(contents) }
+      }
+    }
+  }
+
+  pieces.flatten()
 }
 
-fn Candidate.label(self, bytes: [u8], original_bytes: [u8]) -> Block {
-  claim result == @block or (result == @original and bytes == original_bytes)
+fn compare(opened: Volume, candidates: [Candidate]) -> List<Comparison> {
+  claim every contents: List<u8> {
+    if succeeds and opened.holds(contents) {
+      every made in result { made.is_right(contents) }
+    }
+  }
 
-  if bytes == original_bytes { @original } else { @block }
+  bytes = opened.read_blocks(candidates.map(candidate => candidate.block))
+  original_bytes = opened.read_blocks(candidates.map(candidate => candidate.original))
+  List.filled_by(candidates.size, at => {
+    Comparison {
+      candidate: candidates[at],
+      is_equal: nth_block(bytes, at) == nth_block(original_bytes, at),
+    }
+  })
 }
 
 fn nth_block(bytes: [u8], n: Size) -> [u8] { bytes[n * block_size..(n + 1) * block_size] }
