@@ -79,6 +79,11 @@ pub spec fn start_of(files: [PlacedFile], n: Int) -> Int {
   if 0 < n <= files.size { files[n - 1].span.end } else { 0 }
 }
 
+// Returns the number of the file that has this position.
+pub fn file_at(files: [PlacedFile], at: Size) -> Size {
+  files.partition_point(file => file.span.end <= at)
+}
+
 // The number of separate reads that it takes to read every file, which measures fragmentation.
 pub fn extent_count(files: [PlacedFile], map: [Block]) -> Size {
   claim result == extent_total(files, map)

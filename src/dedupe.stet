@@ -8,6 +8,7 @@ import ./fingerprints { Allowance }
 import ./matches { MinRun }
 import ./plan { Plan }
 import ./space
+import ./steps { Start }
 import ./survey { Survey }
 import ./volume
 
@@ -39,6 +40,16 @@ pub fn dedupe(image: Path, min_run: MinRun, allowance: Allowance, is_dry_run: Bo
     )
   }
 
+  claim before volume.Volume.commit(target, map) {
+    last survey.survey(_, _, _) returned surveyed
+      and Start {
+        files: lay_out(target.catalog.sites),
+        map: target.catalog.map,
+        labels: surveyed.labels,
+        min_run,
+      }.leads_to(map)
+  }
+
   claim if is_dry_run {
     volume.open_to_edit never called and volume.Volume.commit never called
   }
@@ -52,10 +63,15 @@ pub fn dedupe(image: Path, min_run: MinRun, allowance: Allowance, is_dry_run: Bo
 
   var opened = if is_dry_run { volume.open_to_read(image) } else { volume.open_to_edit(image) }
   found = survey.survey(opened, allowance, u64(Random.below(Int.max_value())))
-  files = lay_out(opened.catalog.sites)
   planned = plan.plan(opened.catalog, found.labels, min_run)
+  files = lay_out(opened.catalog.sites)
   if not audit.is_safe(opened.catalog.map, planned.map, found.labels) {
     panic("the plan would change what a file holds, so nothing was saved")
+  }
+
+  start = Start { files, map: opened.catalog.map, labels: found.labels, min_run }
+  if not start.justifies(planned.steps, planned.map) {
+    panic("the plan would share something that it should leave alone, so nothing was saved")
   }
 
   if not audit.pays_for_extents(

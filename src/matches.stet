@@ -62,7 +62,7 @@ pub fn extend(target: Place, source: Place, map: [Block], labels: [Block]) -> Ru
   Run { target: target.at - behind, source: source.at - behind, size: behind + ahead }
 }
 
-spec fn holds_same(a: Int, b: Int, map: [Block], labels: [Block]) -> Bool {
+pub spec fn holds_same(a: Int, b: Int, map: [Block], labels: [Block]) -> Bool {
   0 <= a < map.size
     and 0 <= b < map.size
     and map[a] < labels.size

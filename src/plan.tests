@@ -2,9 +2,24 @@ import random { Rng }
 import ./catalog { count_extents, max_blocks }
 import ./examples { Example, example, layouts, listed_extents }
 
+// Every plan here has to pass the check of its steps, or a real merge would stop.
+fn checked_map(given: Example, min_run: MinRun) -> List<Block> {
+  planned = plan(given.catalog, given.labels, min_run)
+  files = lay_out(given.catalog.sites)
+  start = steps.Start { files, map: given.catalog.map, labels: given.labels, min_run }
+  expect start.justifies(planned.steps, planned.map)
+  planned.map
+}
+
 fn merged(files: [Str], min_run: MinRun) -> List<List<Block>> {
   given = example(files)
-  layouts(given.catalog, plan(given.catalog, given.labels, min_run).map)
+  layouts(given.catalog, checked_map(given, min_run))
+}
+
+fn expect_nothing_to_share(given: Example, min_run: MinRun) {
+  planned = plan(given.catalog, given.labels, min_run)
+  expect planned.map == given.catalog.map and planned.steps.runs.is_empty()
+  expect planned.whole_files == 0 and planned.partial_files == 0
 }
 
 test "a run of the minimum is shared, and one block less is left alone" {
@@ -182,11 +197,10 @@ test "merging again and again, with any minimums, keeps the rules" (
 ) {
   var given = if each(false, true) { much_copied(seed) } else { tangle(seed) }
   for min_run in minimums {
-    map = plan(given.catalog, given.labels, min_run).map
+    map = checked_map(given, min_run)
     expect_rules(given, map, min_run)
     given = given.after(map)
-    expect plan(given.catalog, given.labels, min_run)
-      == Plan { map, whole_files: 0, partial_files: 0 }
+    expect_nothing_to_share(given, min_run)
   }
 }
 
@@ -195,7 +209,7 @@ test "every two extents that a merge adds have freed at least the minimum" (
   min_run: SmallRun,
 ) {
   given = tangle(seed)
-  map = plan(given.catalog, given.labels, min_run).map
+  map = checked_map(given, min_run)
   freed = given.catalog.map.size - Set.of(map).size
   added = listed_extents(given.catalog, map) - listed_extents(given.catalog, given.catalog.map)
   expect 2 * freed >= added * min_run
@@ -215,7 +229,7 @@ test "in any merge, the runs pay for their extents with no help from identical f
   var given = much_copied(seed)
   for min_run in minimums {
     without_runs = plan(given.catalog, given.labels, max_blocks).map
-    map = plan(given.catalog, given.labels, min_run).map
+    map = checked_map(given, min_run)
     expect_extents_paid_for(given.catalog, given.catalog.map, map, min_run)
     expect_extents_paid_for(given.catalog, without_runs, map, min_run)
     given = given.after(map)
@@ -279,9 +293,8 @@ fn tied(seed: Int) -> Example {
 test "a second merge changes nothing, however the versions tie" (seed: u32) {
   min_run = each(1..=5)
   var given = tied(seed)
-  map = plan(given.catalog, given.labels, min_run).map
+  map = checked_map(given, min_run)
   expect_rules(given, map, min_run)
   given = given.after(map)
-  expect plan(given.catalog, given.labels, min_run)
-    == Plan { map, whole_files: 0, partial_files: 0 }
+  expect_nothing_to_share(given, min_run)
 }

@@ -4,15 +4,22 @@
 // far, and whatever it doesn't give up is kept for the files that follow.
 import ./catalog { Block, Span, count_extents }
 import ./matches { MinRun, Place, Run }
+import ./steps { SharedRun }
 import ./versions { Version }
 
 // A block that's kept in very many places, such as a common header, would otherwise be tried
 // against them all. A run that has one is still found from its other blocks.
 const max_kept_copies = 64
 
-// Repoints runs in each version's keeper. The other copies are left for the caller to update.
-pub fn share(all: [Version], edit map: [Block], labels: [Block], min_run: MinRun) {
-  var users = List.filled(labels.size, u32(0))
+// Repoints runs in each version's keeper, and returns them in order. The other copies are left for
+// the caller to update.
+pub fn share(
+  all: [Version],
+  edit map: [Block],
+  labels: [Block],
+  min_run: MinRun,
+) -> List<SharedRun> {
+  var users = List.filled(labels.size, u32(0)), shared = List<SharedRun>()
   for version in all {
     for block in version.keeper.of(map) { users[block] += 1 }
   }
@@ -20,12 +27,13 @@ pub fn share(all: [Version], edit map: [Block], labels: [Block], min_run: MinRun
   // Sharing one run can make another worthwhile, so this goes round until none is left. It ends
   // because each run frees a block.
   loop {
-    var kept = KeptCopies.new(labels.size), shared = 0
+    var kept = KeptCopies.new(labels.size)
+    earlier = shared.size
     for at in by_preference(all, map, min_run) {
-      shared += share_in_file(all[at], edit kept, edit map, edit users, labels, min_run)
+      shared.append(share_in_file(all[at], edit kept, edit map, edit users, labels, min_run))
     }
 
-    if shared == 0 { return }
+    if shared.size == earlier { return shared }
   }
 }
 
@@ -43,7 +51,7 @@ fn by_preference(all: [Version], map: [Block], min_run: MinRun) -> List<Size> {
   ranked.map(((_, _, _, at)) => at)
 }
 
-// Returns the number of runs that it shared.
+// Returns the runs that it shared.
 fn share_in_file(
   version: Version,
   edit kept: KeptCopies,
@@ -51,11 +59,11 @@ fn share_in_file(
   edit users: [u32],
   labels: [Block],
   min_run: MinRun,
-) -> Size {
+) -> List<SharedRun> {
   claim before repoint(run, _, _) { run.size >= min_run }
 
   file = version.keeper
-  var at = file.start, shared = 0
+  var at = file.start, shared = List<SharedRun>()
   while at < file.end {
     // The search skips what a match has covered, even one that's left alone. A run that reaches
     // further is found from there, and extended back.
@@ -73,7 +81,8 @@ fn share_in_file(
 
     if longest is some(run) {
       repoint(run, edit map, edit users)
-      shared += 1
+      targets = version.copies().map(each => Size(each.start + run.target - file.start))
+      shared.push(SharedRun { targets, source: run.source, size: run.size })
       next = max(at + 1, run.end())
     }
 

@@ -7,6 +7,8 @@ pub data Version { keeper: Span, others: List<Span> }
 
 pub fn Version.copy_count(self) -> Size { @others.size + 1 }
 
+pub fn Version.copies(self) -> List<Span> { [@keeper] + @others }
+
 // Every file that has blocks is in one version, even if it has no other copy.
 pub fn group(files: [PlacedFile], map: [Block], labels: [Block]) -> List<Version> {
   var versions = List<Version>(), by_contents = Map<List<u32>, Size>(), key = List<u32>()

@@ -1,0 +1,174 @@
+// Checks the steps by which a plan says that it reached its map, by taking them again.
+//
+// First each file takes the blocks of an identical one, which may be itself. Then the runs are
+// shared, one at a time. This uses none of the planner's tests, so a slip there can't get past.
+import ./catalog { Block, PlacedFile, file_at, is_end_to_end, start_of }
+import ./matches { MinRun, holds_same }
+
+// The `size` positions from each target are pointed at the blocks of those from `source`. There's a
+// target in each identical copy of one file.
+pub data SharedRun { targets: List<Size>, source: Size, size: Size }
+
+pub data Steps {
+  kept: List<Size>,  // by file, the number of the identical file whose blocks it takes
+  runs: List<SharedRun>,
+}
+
+// What a merge starts with.
+pub type Start {
+  pub files: [PlacedFile],
+  pub map: [Block],
+  pub labels: [Block],
+  pub min_run: MinRun,
+}
+
+// Whether `after` can be reached by sharing identical files, and then matches of the minimum or
+// more.
+pub spec fn Start.leads_to(self, after: [Int]) -> Bool {
+  any midway: List<Block> {
+    any runs: List<SharedRun> { @leads_by(midway, runs) and after == replayed(midway, runs) }
+  }
+}
+
+spec fn Start.leads_by(self, midway: [Int], runs: [SharedRun]) -> Bool {
+  (every file in @files { @takes_twin(file, midway) })
+    and every run in runs { @is_long_enough(run) }
+}
+
+spec fn Start.takes_twin(self, file: PlacedFile, midway: [Int]) -> Bool {
+  any twin in @files {
+    @are_identical(file, twin)
+      and file.span.end <= midway.size
+      and twin.span.end <= @map.size
+      and midway[file.span.start..file.span.end] == @map[twin.span.start..twin.span.end]
+  }
+}
+
+spec fn Start.are_identical(self, a: PlacedFile, b: PlacedFile) -> Bool {
+  a.size == b.size
+    and a.span.size() == b.span.size()
+    and @is_match(a.span.start, b.span.start, a.span.size())
+}
+
+spec fn Start.is_long_enough(self, run: SharedRun) -> Bool {
+  every target in run.targets { @is_long_match(target, run.source, run.size) }
+}
+
+spec fn Start.is_long_match(self, target: Int, source: Int, size: Int) -> Bool {
+  size >= @min_run
+    and (target - source).abs() >= size
+    and @is_in_one_file(target, size)
+    and @is_in_one_file(source, size)
+    and @is_match(target, source, size)
+}
+
+spec fn Start.is_in_one_file(self, start: Int, size: Int) -> Bool {
+  any file in @files { file.span.start <= start and start + size <= file.span.end }
+}
+
+spec fn Start.is_match(self, a: Int, b: Int, size: Int) -> Bool {
+  every offset in 0..size { holds_same(a + offset, b + offset, @map, @labels) }
+}
+
+spec fn replayed(map: [Int], runs: [SharedRun]) -> [Int] {
+  claim result.size == map.size
+
+  last = runs.last() else return map
+  with_run(replayed(map, runs[..runs.size - 1]), last)
+}
+
+spec fn with_run(map: [Int], run: SharedRun) -> [Int] {
+  claim result.size == map.size
+
+  if run.source + run.size > map.size { return map }
+  pasted(map, run.targets, map[run.source..run.source + run.size])
+}
+
+spec fn pasted(map: [Int], targets: [Size], blocks: [Int]) -> [Int] {
+  claim result.size == map.size
+
+  last = targets.last() else return map
+  earlier = pasted(map, targets[..targets.size - 1], blocks)
+  if last + blocks.size > earlier.size { return earlier }
+  earlier[..last] + blocks + earlier[last + blocks.size..]
+}
+
+// Whether each step is allowed, and together they make `after`.
+pub fn Start.justifies(self, steps: Steps, after: [Block]) -> Bool {
+  proved require is_end_to_end(@files)
+  claim if result { @leads_to(after) }
+
+  var map = @share_twins(steps.kept) else return false
+  spec midway = map
+  for n, run in steps.runs {
+    invariant map == replayed(midway, steps.runs[..n])
+    invariant every done in steps.runs[..n] { @is_long_enough(done) }
+
+    if not @allows(run) { return false }
+    blocks = copy map[run.source..run.source + run.size]
+    spec earlier = map
+    for done, target in run.targets {
+      invariant map == pasted(earlier, run.targets[..done], blocks)
+
+      map[target..target + run.size].copy_from(blocks)
+    }
+  }
+
+  prove @leads_by(midway, steps.runs)
+  map == after
+}
+
+// Returns the map in which each file has its kept copy's blocks, or none if the two aren't
+// identical.
+fn Start.share_twins(self, kept: [Size]) -> List<Block>? {
+  proved require is_end_to_end(@files)
+  claim if result is some(midway) {
+    every file in @files { @takes_twin(file, midway) }
+  }
+
+  if kept.size != @files.size { return none }
+  var map = List<Block>()
+  map.reserve(@map.size)
+  for n, file in @files {
+    invariant map.size == start_of(@files, n)
+    invariant every done in @files[..n] { @takes_twin(done, map) }
+
+    twin = try @files.get(kept[n])
+    if twin.size != file.size
+        or not @has_match(file.span.start, twin.span.start, file.span.size()) {
+      return none
+    }
+
+    map.extend(twin.span.of(@map))
+  }
+
+  map
+}
+
+fn Start.allows(self, run: SharedRun) -> Bool {
+  claim if result { @is_long_enough(run) }
+
+  run.size >= @min_run and @has_in_one_file(run.source, run.size) and run.targets.all(target => {
+    (target - run.source).abs() >= run.size
+      and @has_in_one_file(target, run.size)
+      and @has_match(target, run.source, run.size)
+  })
+}
+
+fn Start.has_in_one_file(self, start: Size, size: Size) -> Bool {
+  claim if result { @is_in_one_file(start, size) }
+
+  @files.get(file_at(@files, start)) is some(file)
+    and file.span.start <= start
+    and start + size <= file.span.end
+}
+
+fn Start.has_match(self, a: Size, b: Size, size: Size) -> Bool {
+  claim if result { @is_match(a, b, size) }
+
+  for offset in 0..size {
+    if @labels[@map[a + offset]] != @labels[@map[b + offset]] { return false }
+  }
+
+  true
+}
