@@ -18,7 +18,17 @@ pub fn usage(map: [Block], block_count: Size) -> List<Bool> {
 }
 
 pub fn count_free(map: [Block], block_count: Size) -> Size {
+  claim result == free_total(map, block_count)
+
   usage(map, block_count).count(is_used => not is_used)
+}
+
+pub spec fn free_total(map: [Block], block_count: Int) -> Int {
+  range_list(0, block_count).count(block => is_free(map, block))
+}
+
+pub spec fn is_free(map: [Block], block: Int) -> Bool {
+  every used in map { used != block }
 }
 
 // Returns the blocks that each site recovers when the map changes. `sites` says how many positions
