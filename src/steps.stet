@@ -2,8 +2,10 @@
 //
 // First each file takes the blocks of an identical one, which may be itself. Then the runs are
 // shared, one at a time. This uses none of the planner's tests, so a slip there can't get past.
-import ./catalog { Block, PlacedFile, file_at, is_end_to_end, start_of }
+import ./catalog { Block, PlacedFile, extent_total, file_at, is_end_to_end, start_of }
+import ./ledger { Ledger }
 import ./matches { MinRun, holds_same }
+import ./space { free_total }
 
 // The `size` positions from each target are pointed at the blocks of those from `source`. There's a
 // target in each identical copy of one file.
@@ -23,19 +25,20 @@ pub type Start {
 }
 
 // Whether `after` can be reached by sharing identical files, and then matches of the minimum or
-// more.
-pub spec fn Start.leads_to(self, after: [Int]) -> Bool {
+// more that each pay for their extents.
+pub spec fn Start.leads_to(self, after: [Block]) -> Bool {
   any midway: List<Block> {
     any runs: List<SharedRun> { @leads_by(midway, runs) and after == replayed(midway, runs) }
   }
 }
 
-spec fn Start.leads_by(self, midway: [Int], runs: [SharedRun]) -> Bool {
+spec fn Start.leads_by(self, midway: [Block], runs: [SharedRun]) -> Bool {
   (every file in @files { @takes_twin(file, midway) })
     and every run in runs { @is_long_enough(run) }
+    and every n, run in runs { @pays(run, replayed(midway, runs[..n])) }
 }
 
-spec fn Start.takes_twin(self, file: PlacedFile, midway: [Int]) -> Bool {
+spec fn Start.takes_twin(self, file: PlacedFile, midway: [Block]) -> Bool {
   any twin in @files {
     @are_identical(file, twin)
       and file.span.end <= midway.size
@@ -70,21 +73,36 @@ spec fn Start.is_match(self, a: Int, b: Int, size: Int) -> Bool {
   every offset in 0..size { holds_same(a + offset, b + offset, @map, @labels) }
 }
 
-spec fn replayed(map: [Int], runs: [SharedRun]) -> [Int] {
+// Whether sharing this run frees a block, and half the minimum for each extent that it adds to the
+// whole volume. Its targets already have the same blocks, so sharing them is no part of the saving.
+spec fn Start.pays(self, run: SharedRun, map: [Block]) -> Bool {
+  after = with_run(map, run)
+  freed = free_total(after, @labels.size) - free_total(map, @labels.size)
+  added = extent_total(@files, after) - extent_total(@files, map)
+  are_shared(run, map) and freed > 0 and 2 * freed >= added * @min_run
+}
+
+spec fn are_shared(run: SharedRun, map: [Block]) -> Bool {
+  (every target in run.targets { target + run.size <= map.size }) and every target in run.targets {
+    map[target..target + run.size] == map[run.targets[0]..run.targets[0] + run.size]
+  }
+}
+
+spec fn replayed(map: [Block], runs: [SharedRun]) -> [Block] {
   claim result.size == map.size
 
   last = runs.last() else return map
   with_run(replayed(map, runs[..runs.size - 1]), last)
 }
 
-spec fn with_run(map: [Int], run: SharedRun) -> [Int] {
+spec fn with_run(map: [Block], run: SharedRun) -> [Block] {
   claim result.size == map.size
 
   if run.source + run.size > map.size { return map }
   pasted(map, run.targets, map[run.source..run.source + run.size])
 }
 
-spec fn pasted(map: [Int], targets: [Size], blocks: [Int]) -> [Int] {
+spec fn pasted(map: [Block], targets: [Size], blocks: [Block]) -> [Block] {
   claim result.size == map.size
 
   last = targets.last() else return map
@@ -98,24 +116,46 @@ pub fn Start.justifies(self, steps: Steps, after: [Block]) -> Bool {
   proved require is_end_to_end(@files)
   claim if result { @leads_to(after) }
 
-  var map = @share_twins(steps.kept) else return false
+  map = @share_twins(steps.kept) else return false
   spec midway = map
+  var ledger = Ledger.new(@files, map, @labels.size)
   for n, run in steps.runs {
-    invariant map == replayed(midway, steps.runs[..n])
+    invariant ledger.files == @files and ledger.block_count() == @labels.size
+    invariant ledger.map == replayed(midway, steps.runs[..n])
     invariant every done in steps.runs[..n] { @is_long_enough(done) }
+    invariant every k, done in steps.runs[..n] { @pays(done, replayed(midway, steps.runs[..k])) }
 
-    if not @allows(run) { return false }
-    blocks = copy map[run.source..run.source + run.size]
-    spec earlier = map
-    for done, target in run.targets {
-      invariant map == pasted(earlier, run.targets[..done], blocks)
-
-      map[target..target + run.size].copy_from(blocks)
-    }
+    if not @allows(run) or not @share_and_weigh(run, edit ledger) { return false }
   }
 
   prove @leads_by(midway, steps.runs)
-  map == after
+  ledger.map == after
+}
+
+// Returns whether the run paid.
+fn Start.share_and_weigh(self, run: SharedRun, edit ledger: Ledger) -> Bool {
+  proved require ledger.files == @files and ledger.block_count() == @labels.size
+  claim ledger.files == @files and ledger.block_count() == @labels.size
+  claim if result {
+    ledger.map == with_run(old ledger.map, run) and @pays(run, old ledger.map)
+  }
+
+  first = run.targets.first() else return false
+  for target in run.targets {
+    if ledger.map[target..target + run.size] != ledger.map[first..first + run.size] { return false }
+  }
+
+  (free, extents) = (ledger.free, ledger.extents)
+  blocks = copy ledger.map[run.source..run.source + run.size]
+  for done, target in run.targets {
+    invariant ledger.files == @files and ledger.block_count() == @labels.size
+    invariant ledger.map == pasted(old ledger.map, run.targets[..done], blocks)
+
+    ledger.paste(target, blocks)
+  }
+
+  freed = ledger.free - free
+  freed > 0 and 2 * freed >= i128(ledger.extents - extents) * @min_run
 }
 
 // Returns the map in which each file has its kept copy's blocks, or none if the two aren't

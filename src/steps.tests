@@ -1,3 +1,4 @@
+import ./audit
 import ./catalog { lay_out }
 import ./examples { Example, example }
 
@@ -46,4 +47,33 @@ test "a short match is refused, though it's safe and the steps leave it out" {
   expect start.justifies(Steps { kept: [0, 1], runs: [] }, [0, 1, 2, 3, 4, 5])
   expect not start.justifies(Steps { kept: [0, 1], runs: [] }, [0, 1, 2, 0, 1, 5])
   expect not start.justifies(Steps { kept: each([0], [0, 2]), runs: [] }, [0, 1, 2, 3, 4, 5])
+}
+
+test "a run pays for its extents in every copy" {
+  given = example(["xabcdy", "zabcdw", "zabcdw"])
+  run = SharedRun { targets: [7, 13], source: 1, size: 4 }
+  expect passes(given, [0, 1, 1], [run], 2) and not passes(given, [0, 1, 1], [run], 3)
+
+  // Nor may it count the blocks that sharing the copies would free.
+  expect not passes(given, [0, 1, 2], [run], 3)
+}
+
+test "a run has to free a block" {
+  run = SharedRun { targets: [4], source: 0, size: 3 }
+  expect not passes(example(["abcx", "abcy"]), [0, 1], [run, run], 3)
+  expect not passes(example(["abcx", "abcy", "abcy"]), [0, 1, 1], [run], 3)
+}
+
+test "neither identical files nor other runs can pay for a run" {
+  given = example(["xa b cy", "zabcw", "defghijk", "defghijk", "defghijkl"])
+  good = SharedRun { targets: [26], source: 10, size: 8 }
+  poor = SharedRun { targets: [6], source: 1, size: 3 }
+  expect passes(given, [0, 1, 2, 2, 4], [good], 3)
+  expect not passes(given, [0, 1, 2, 2, 4], each([poor], [good, poor], [poor, good]), 3)
+
+  // The volume as a whole would gain enough.
+  before = given.catalog.map
+  after = before[..6] + before[1..4] + before[9..18] + before[10..18] + before[26..]
+  files = lay_out(given.catalog.sites)
+  expect audit.pays_for_extents(files, before, after, given.catalog.block_count, 3)
 }
