@@ -3,7 +3,7 @@ import io
 import printf
 import unicode
 import ./audit
-import ./catalog { Catalog, PlacedFile, block_size, extent_count, lay_out }
+import ./catalog { Block, Catalog, PlacedFile, block_size, extent_count, lay_out }
 import ./fingerprints { Allowance }
 import ./matches { MinRun }
 import ./plan { Plan }
@@ -42,12 +42,7 @@ pub fn dedupe(image: Path, min_run: MinRun, allowance: Allowance, is_dry_run: Bo
 
   claim before volume.Volume.commit(target, map) {
     last survey.survey(_, _, _) returned surveyed
-      and Start {
-        files: lay_out(target.catalog.sites),
-        map: target.catalog.map,
-        labels: surveyed.labels,
-        min_run,
-      }.leads_to(map)
+      and keeps_rules(target.catalog, lay_out(target.catalog.sites), map, surveyed.labels, min_run)
   }
 
   claim if is_dry_run {
@@ -88,6 +83,17 @@ pub fn dedupe(image: Path, min_run: MinRun, allowance: Allowance, is_dry_run: Bo
   }
 
   text
+}
+
+spec fn keeps_rules(
+  before: Catalog,
+  files: [PlacedFile],
+  after: [Block],
+  labels: [Block],
+  min_run: MinRun,
+) -> Bool {
+  start = Start { files, map: before.map, labels, min_run }
+  labels.size == before.block_count and start.leads_to(after) and start.spares_short_matches(after)
 }
 
 fn report(before: Catalog, files: [PlacedFile], planned: Plan, found: Survey) -> Text {

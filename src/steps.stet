@@ -2,9 +2,11 @@
 //
 // First each file takes the blocks of an identical one, which may be itself. Then the runs are
 // shared, one at a time. This uses none of the planner's tests, so a slip there can't get past.
+part proofs/steps
+
 import ./catalog { Block, PlacedFile, extent_total, file_at, is_end_to_end, start_of }
 import ./ledger { Ledger }
-import ./matches { MinRun, holds_same }
+import ./matches { MinRun, Run, holds_same }
 import ./space { free_total }
 
 // The `size` positions from each target are pointed at the blocks of those from `source`. There's a
@@ -111,10 +113,30 @@ spec fn pasted(map: [Block], targets: [Size], blocks: [Block]) -> [Block] {
   earlier[..last] + blocks + earlier[last + blocks.size..]
 }
 
+// The harm to rule out, told by the two maps alone. Outside any match of the minimum, each file has
+// the blocks that it had, or else those that one identical file had.
+pub spec fn Start.spares_short_matches(self, after: [Block]) -> Bool {
+  every file in @files {
+    any twin in @files { @is_kept_like(file, twin, after) }
+  }
+}
+
+spec fn Start.is_kept_like(self, file: PlacedFile, twin: PlacedFile, after: [Block]) -> Bool {
+  @are_identical(file, twin) and every at in file.span.start..file.span.end {
+    after.get(at) == @map.get(at - file.span.start + twin.span.start) or @is_in_long_match(at)
+  }
+}
+
+spec fn Start.is_in_long_match(self, at: Int) -> Bool {
+  any run: Run {
+    run.target <= at < run.target + run.size and @is_long_match(run.target, run.source, run.size)
+  }
+}
+
 // Whether each step is allowed, and together they make `after`.
 pub fn Start.justifies(self, steps: Steps, after: [Block]) -> Bool {
   proved require is_end_to_end(@files)
-  claim if result { @leads_to(after) }
+  claim if result { @leads_to(after) and @spares_short_matches(after) }
 
   map = @share_twins(steps.kept) else return false
   spec midway = map
@@ -129,6 +151,7 @@ pub fn Start.justifies(self, steps: Steps, after: [Block]) -> Bool {
   }
 
   prove @leads_by(midway, steps.runs)
+  proof steps_spare_short_matches(self, midway, steps.runs)
   ledger.map == after
 }
 
