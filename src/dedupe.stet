@@ -4,7 +4,7 @@ import printf
 import unicode
 import ./audit
 import ./catalog { Block, Catalog, PlacedFile, block_size, extent_count, lay_out }
-import ./fingerprints { Allowance }
+import ./fingerprints { Allowance, Table }
 import ./matches { MinRun }
 import ./plan { Plan }
 import ./space
@@ -44,6 +44,28 @@ pub fn dedupe(image: Path, min_run: MinRun, allowance: Allowance, is_dry_run: Bo
     last survey.survey(_, _, _) returned surveyed
       and keeps_rules(target.catalog, lay_out(target.catalog.sites), map, surveyed.labels, min_run)
   }
+
+  // A saved map leaves nothing for a second merge, which then saves nothing.
+  claim before volume.Volume.commit(target, map) {
+    last survey.survey(_, _, _) returned surveyed
+      and plan.is_settled(lay_out(target.catalog.sites), map, surveyed.labels, min_run)
+      and not plan.is_settled(
+        lay_out(target.catalog.sites),
+        target.catalog.map,
+        surveyed.labels,
+        min_run,
+      )
+  }
+
+  // The report is of the map that's saved.
+  claim if succeeds and not is_dry_run {
+    last report(was, _, reported, _) returned shown
+      and result == shown
+      and (reported.map == was.map
+        or last volume.Volume.commit(_, map) returned _ and map == reported.map)
+  }
+
+  claim before Table.new(given, _) { given == allowance and Table.new.calls.size == 0 }
 
   claim if is_dry_run {
     volume.open_to_edit never called and volume.Volume.commit never called
@@ -97,6 +119,12 @@ spec fn keeps_rules(
 }
 
 fn report(before: Catalog, files: [PlacedFile], planned: Plan, found: Survey) -> Text {
+  proved require every block in planned.map { before.map.has(block) }
+  claim last space.savings(_, _, _, _) returned by_site
+    and by_site.sum()
+      == space.free_total(planned.map, before.block_count)
+        - space.free_total(before.map, before.block_count)
+
   sizes = before.sites.map(site => site.block_count())
   saved = space.savings(sizes, before.map, planned.map, before.block_count)
   var rows: List<List<Text>> = [["Site", "Blocks", "Freed", "Recovered"]]

@@ -11,6 +11,9 @@ import ./pack
 import ./sample
 import ./volume
 
+// No other command changes a volume, so the rules that a merge keeps hold of the whole program.
+claim never uses files except [files.read, io.File.lock, volume.create, dedupe.dedupe]
+
 // Finds repeated runs of blocks in a simulated hosting volume, and shares them.
 type Command =
   | dedupe(volume: cli.File, Dedupe)  // share repeated runs, and report what each site recovers
@@ -54,6 +57,13 @@ Dedupe is cli.Cli { min_run as "--min-run BLOCKS", memory as "--memory SIZE" }
 Generate is cli.Cli { sites as "--sites N", seed as "--seed N" }
 
 fn run(command: Command) {
+  claim before dedupe.dedupe(_, min_run, allowance, is_dry_run) {
+    command is :dedupe(_, asked)
+      and min_run == asked.min_run
+      and allowance == asked.memory.bytes
+      and is_dry_run == asked.dry_run
+  }
+
   match command {
     :dedupe(image, options) => io.write_stdout(
       dedupe.dedupe(image.path(), options.min_run, options.memory.bytes, options.dry_run)

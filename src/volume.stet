@@ -179,6 +179,10 @@ pub fn Volume.commit(edit self, map: [Block]) {
   }
 
   claim before io.File.resize(_, size) { size >= offset_of(old @header.block_count) }
+
+  // It leaves the live header and catalog whole, for a crash to fall back on.
+  claim before io.File.write_at(_, at, bytes) { (old @header).is_clear_of(at, at + bytes.size) }
+  claim before io.File.resize(_, size) { size >= old @header.catalog_at + old @header.catalog_size }
   claim never uses files except [io.File.write_at, io.File.resize, io.File.sync]
 
   @catalog.map = copy map
@@ -195,6 +199,11 @@ pub fn Volume.commit(edit self, map: [Block]) {
   @image.resize(@header.catalog_at + @header.catalog_size)
   publish(@image, header, encoded)
   @header = header
+}
+
+spec fn Header.is_clear_of(self, start: Int, end: Int) -> Bool {
+  (end <= @offset() or start >= @offset() + block_size)
+    and (end <= @catalog_at or start >= @catalog_at + @catalog_size)
 }
 
 // A new catalog goes before the live one if it fits there, and otherwise after it. It starts on a
