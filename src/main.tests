@@ -1,4 +1,5 @@
 // These tests run the real main on a simulated machine.
+import random
 import server/scenarios {
   CommandResult, check_all_or_nothing, check_concurrent, read_file_bytes, run_command, write_file,
 }
@@ -247,6 +248,44 @@ test "a run pays for the extents of copies that are shared in the same merge" wi
       f.ie/h\t20480\t35-39
 
       """
+  })
+}
+
+// Copies and near copies of a few pieces. A file may end in part of a block, or in zeros that look
+// like the padding of one.
+fn drawn_sites(seed: Int) -> List<(Str, Text)> {
+  var rng = random.new(seed)
+  names = ["a.ie/f", "a.ie/g", "b.ie/f", "b.ie/g", "c.ie/f", "c.ie/g", "d.ie/f", "d.ie/g"]
+  names.map(name => {
+    letters = ["", "x", "ab"][rng.below(3)] + "abcde"[rng.below(2)..5 - rng.below(2)]
+    (name, blocks(letters) + ["", "end", "end\0"][rng.below(3)])
+  })
+}
+
+fn number_after(label: Str, text: Str, column: Size) -> Int {
+  line = text.lines().first_where(each => each.starts_with(label)) else panic("it has no {label}")
+  line.words().list()[column].to_int() else panic("it isn't a number")
+}
+
+test "on drawn sites, files read the same, savings are real and a second merge does nothing" (
+  seed: u32,
+) with scenarios {
+  files = drawn_sites(seed)
+  with_volume(files, () => {
+    var free = 0
+    for min_run in [5, 3, 1] {
+      report = run_command("dedupe v --min-run {min_run} --memory 60").stdout
+      expect_contents(files)
+
+      saved = ["a.ie", "b.ie", "c.ie", "d.ie"].sum(site => number_after(site, report, 2))
+      free += saved
+      expect number_after("Total", report, 2) == saved
+      expect number_after("Free:", run_command("status v").stdout, 1) == free
+
+      merged = read_file_bytes("v")
+      expect run_command("dedupe v --min-run {min_run}").exit_code == 0
+      expect read_file_bytes("v") == merged
+    }
   })
 }
 
