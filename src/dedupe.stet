@@ -48,13 +48,8 @@ pub fn dedupe(image: Path, min_run: MinRun, allowance: Allowance, is_dry_run: Bo
   // A saved map leaves nothing for a second merge, which then saves nothing.
   claim before volume.Volume.commit(target, map) {
     last survey.survey(_, _, _) returned surveyed
-      and plan.is_settled(lay_out(target.catalog.sites), map, surveyed.labels, min_run)
-      and not plan.is_settled(
-        lay_out(target.catalog.sites),
-        target.catalog.map,
-        surveyed.labels,
-        min_run,
-      )
+      and plan.is_settled(target.catalog.sites, map, surveyed.labels, min_run)
+      and not plan.is_settled(target.catalog.sites, target.catalog.map, surveyed.labels, min_run)
   }
 
   // The report is of the map that's saved.

@@ -253,6 +253,7 @@ pub fn Volume.read_blocks(self, blocks: [Block]) -> List<u8> {
 
   var bytes = List<u8>()
   listed = catalog.extents(blocks)
+  if listed.size > 1 { bytes.reserve(blocks.size * block_size) }
   for n, extent in listed {
     invariant every contents: List<u8> {
       if @holds(contents) { is_copy_of(bytes, catalog.blocks_in(listed[..n]), contents) }
@@ -274,7 +275,7 @@ pub fn Volume.read_blocks(self, blocks: [Block]) -> List<u8> {
     }
 
     // There's usually one extent, which then isn't copied.
-    if bytes.is_empty() { bytes = more } else { bytes.append(more) }
+    if listed.size == 1 { bytes = more } else { bytes.append(more) }
   }
 
   bytes
