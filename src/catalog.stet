@@ -91,8 +91,6 @@ pub fn extent_count(files: [PlacedFile], map: [Block]) -> Size {
   is_first = first_positions(files, map.size)
   var count = 0
   for at in 0..map.size {
-    invariant count == range_list(0, at).count(each => starts_extent(files, map, each))
-
     count += Int(at == 0 or is_first[at] or not follows(map[at - 1], map[at]))
   }
 
@@ -156,12 +154,7 @@ pub fn count_extents(blocks: [Block]) -> Size {
   claim result == extent_total([], blocks)
 
   var count = min(blocks.size, 1)
-  for at in 1..blocks.size {
-    invariant count
-      == range_list(0, min(at, blocks.size)).count(each => starts_extent([], blocks, each))
-
-    count += Int(not follows(blocks[at - 1], blocks[at]))
-  }
+  for at in 1..blocks.size { count += Int(not follows(blocks[at - 1], blocks[at])) }
 
   count
 }

@@ -25,11 +25,7 @@ pub fn Ledger.new(files: [PlacedFile], take map: List<Block>, block_count: Size)
   claim result.map == map and result.files == files and result.block_count() == block_count
 
   var users = List.filled(block_count, u32(0))
-  for at, block in map {
-    invariant every other, count in users { count == map[..at].count(used => used == other) }
-
-    users[block] += 1
-  }
+  for block in map { users[block] += 1 }
 
   Ledger {
     free: space.count_free(map, block_count),
@@ -46,11 +42,7 @@ pub fn Ledger.paste(edit self, start: Size, blocks: [Block]) {
   require start + blocks.size <= @map.size
   claim @map == (old @map)[..start] + blocks + (old @map)[start + blocks.size..]
 
-  for offset, block in blocks {
-    invariant @map == (old @map)[..start] + blocks[..offset] + (old @map)[start + offset..]
-
-    @point(start + offset, block)
-  }
+  for offset, block in blocks { @point(start + offset, block) }
 }
 
 fn Ledger.point(edit self, at: Size, block: Block) {

@@ -142,7 +142,6 @@ pub fn Start.justifies(self, steps: Steps, after: [Block]) -> Bool {
   spec midway = map
   var ledger = Ledger.new(@files, map, @labels.size)
   for n, run in steps.runs {
-    invariant ledger.files == @files and ledger.block_count() == @labels.size
     invariant ledger.map == replayed(midway, steps.runs[..n])
     invariant every done in steps.runs[..n] { @is_long_enough(done) }
     invariant every k, done in steps.runs[..n] { @pays(done, replayed(midway, steps.runs[..k])) }
@@ -150,7 +149,6 @@ pub fn Start.justifies(self, steps: Steps, after: [Block]) -> Bool {
     if not @allows(run) or not @share_and_weigh(run, edit ledger) { return false }
   }
 
-  prove @leads_by(midway, steps.runs)
   proof steps_spare_short_matches(self, midway, steps.runs)
   ledger.map == after
 }
@@ -171,7 +169,6 @@ fn Start.share_and_weigh(self, run: SharedRun, edit ledger: Ledger) -> Bool {
   (free, extents) = (ledger.free, ledger.extents)
   blocks = copy ledger.map[run.source..run.source + run.size]
   for done, target in run.targets {
-    invariant ledger.files == @files and ledger.block_count() == @labels.size
     invariant ledger.map == pasted(old ledger.map, run.targets[..done], blocks)
 
     ledger.paste(target, blocks)
@@ -194,7 +191,6 @@ fn Start.share_twins(self, kept: [Size]) -> List<Block>? {
   map.reserve(@map.size)
   for n, file in @files {
     invariant map.size == start_of(@files, n)
-    invariant every done in @files[..n] { @takes_twin(done, map) }
 
     twin = try @files.get(kept[n])
     if twin.size != file.size

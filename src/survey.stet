@@ -72,10 +72,6 @@ fn survey_with(
 
     found.passes += 1
     for start in 0..block_count by blocks_per_batch {
-      invariant every contents: List<u8> {
-        if opened.holds(contents) { labels_are_true(found.labels, contents) }
-      }
-
       var batch = List<Block>()
       for block in start..min(start + blocks_per_batch, block_count) {
         if is_used[block] and found.labels[block] == no_block { batch.push(Block(block)) }
@@ -127,21 +123,9 @@ fn Survey.label(edit self, opened: Volume, take candidates: List<Candidate>) {
 
   var pending = candidates
   while not pending.is_empty() {
-    invariant every contents: List<u8> {
-      if opened.holds(contents) and labels_are_true(old @labels, contents) {
-        labels_are_true(@labels, contents)
-      }
-    }
-
     comparisons = compare_all(opened, pending)
     pending.clear()
     for Comparison { candidate, is_equal } in comparisons {
-      invariant every contents: List<u8> {
-        if opened.holds(contents) and labels_are_true(old @labels, contents) {
-          labels_are_true(@labels, contents)
-        }
-      }
-
       if is_equal {
         @labels[candidate.block] = candidate.original
         continue

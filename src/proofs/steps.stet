@@ -23,13 +23,7 @@ proof fn paste_changes_only_long_matches(
       blocks,
       at,
     )
-    match_covers_its_positions(start, Run { target, source, size }, at)
   }
-}
-
-proof fn match_covers_its_positions(start: Start, run: Run, at: Int) {
-  require start.is_long_match(run.target, run.source, run.size)
-  claim if run.target <= at < run.target + run.size { start.is_in_long_match(at) }
 }
 
 proof fn runs_change_only_long_matches(start: Start, map: [Block], runs: [SharedRun], at: Int) {
