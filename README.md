@@ -50,48 +50,67 @@ These were measured on four cores. The larger volume didn't fit in the system's 
 
 | Volume | `--memory` | Passes | Time | Peak memory |
 |-|-|-:|-:|-:|
-| 300 sites, 3.8 GiB | 64M | 1 | 0.8 s | 64 MiB |
-| 300 sites, 3.8 GiB | 512K | 6 | 1.8 s | 48 MiB |
-| 2,000 sites, 25 GiB | 16M | 1 | 17 s | 250 MiB |
+| 300 sites, 3.8 GiB | 64M | 1 | 0.9 s | 58 MiB |
+| 300 sites, 3.8 GiB | 512K | 6 | 2.0 s | 53 MiB |
+| 2,000 sites, 25 GiB | 16M | 1 | 16 s | 293 MiB |
 
 The allowance limits the fingerprint table, which needs 16 bytes for each different block in a pass.
 The catalog, the block map and the plan come on top of it, at about 1% of the volume's size.
 
 ## What's proved
 
-The scan gives each block a *label*, which blocks with the same bytes have in common.
+The planner only proposes a new block map. A rule that's marked *checked* is checked on every merge,
+before anything is saved. What's proved is that the check is never skipped, and that a map which
+passes it keeps the rule. That the planner's maps pass is only tested. One that didn't would stop
+the merge, and leave the volume as it was.
 
-- **Files read the same.** A new block map is saved only after a check has passed, and the check
-  passes only if every part of every file points at a block that was in use and has the same label
-  as before. The check runs on every merge. That the planner passes it is only tested. A merge never
-  writes to a block or cuts one off.
-- **Bytes decide.** The function that labels a matching block gives it another block's label only if
-  the two lots of bytes that it's given are equal. Reading the right bytes for it is only tested.
-- **Runs.** A run has equal labels throughout, stays inside its files, and can't be made longer at
-  either end. The search never repoints a run that's shorter than the minimum. That a file which is
-  repointed whole has an identical twin is only tested.
-- **Extents.** A new block map is saved only if twice the rise in free blocks is at least the minimum
-  times the rise in extents. This is checked on every merge, for the volume as a whole. That the
-  planner passes the check, and the counting of extents, are only tested.
-- **The saving.** For a map that takes no free block, the sites' savings add up to the rise in free
-  blocks, and none is negative. Which site gets each block, and the printing, are only tested.
-- **Memory.** The table's slots always fit in the allowance that it was made with, and adding a
-  fingerprint never allocates, even when the table is full.
+- **Bytes decide.** The scan gives two blocks the same *label* only if they hold the same bytes in
+  the image. This is proved from the reads onward, whatever the fingerprints are. It supposes that
+  the disk gives the same bytes each time that they're read.
+- **Files read the same** (checked). In a saved map, every part of every file points at a block that
+  was in use, and that holds the same bytes as its old one. A merge never writes to a block or cuts
+  one off, and no other command writes to a file, except to make a volume.
+- **Whole files** (checked). A file is repointed whole only at a file of the same size, with the same
+  bytes.
+- **The minimum** (checked). Every other change to the map is a run of the minimum or more, which
+  lies in one file and matches another stretch of one file. So outside such matches, a file ends up
+  with its own blocks, or with those of an identical file.
+- **Extents** (checked). Each run frees a block, and half the minimum for each extent that it adds to
+  the volume, in all copies of its file. It's weighed alone, after the identical files and the
+  earlier runs, so their savings don't count. The merge as a whole also frees half the minimum for
+  each extent that it adds. The counts of extents and of free blocks are proved exact.
+- **A second merge.** A map is saved only if planning again from it, with the same minimum and the
+  same labels, would change nothing, and a merge saves nothing when it starts from such a map. A
+  real second merge scans again, and numbers its labels differently. That it finds the same equal
+  blocks, and that their numbers don't matter, is only tested. So is that planning comes to an end.
+- **The saving.** The sites' savings add up to the rise in free blocks, and none is negative. Unless
+  it's a dry run, a merge that succeeds has saved the map that it reports on, or had nothing to
+  change. Which site gets each block, and the printing, are only tested.
+- **Saving a map.** The catalog that's made for saving decodes to the same files, with the new map.
+  Saving it leaves the live header and catalog whole. Writing it to the image, syncing it and
+  finding it again are only tested.
+- **Runs.** A match is extended until it can't be made longer at either end, without leaving its
+  files or overlapping itself.
+- **Memory.** A merge makes one table, with the allowance that was asked for. Its slots always fit in
+  that, and adding a fingerprint never allocates, even when the table is full.
 - **A dry run** never opens the volume for writing.
 
 ## What's only tested
 
-- Every match is found at any allowance, and blocks whose fingerprints collide stay apart.
-- Which copy is kept, which runs are chosen, and that each pays for its extents in every copy of its
-  file. Generated volumes are checked against the rules and against a plain model.
+- That anything is shared. The scan finds every equal block at any allowance, even if fingerprints
+  collide, and identical files are always shared.
+- Which copy is kept, and which runs are chosen. Generated volumes are checked against the rules and
+  against a plain model.
 - Which repointed files the report counts as whole, and which under runs.
-- A second merge with the same minimum changes nothing.
 - A kill, a power cut or a failing disk at each step of a merge, and commands that run at once.
-- A catalog reads back as it was saved, and a damaged one is refused.
+- That `pack` stores each file's bytes and never replaces a file, and that `cat` and `sums` read them
+  through the map.
+- A header reads back as it was saved, and a damaged header or catalog is refused.
 - The built program, on real files and on 100 sites (test/), and on 1,000 (slow/).
 
 ## The code
 
-src/dedupe.stet is the place to start. It calls `survey` (with `fingerprints`) to label equal
-blocks, `plan` (with `versions`, `runs` and `matches`) to propose a new map, `audit` to check it, and
-`space` to count the saving. src/volume.stet describes the image file.
+src/dedupe.stet is the place to start, and has the claims about a whole merge. It calls `survey`
+(with `fingerprints`) to label equal blocks, `plan` (with `versions`, `runs` and `matches`) to propose
+a new map, `audit` to check that map, `steps` (with `ledger`) to check how it was reached, and `space`
+to count the saving. src/volume.stet describes the image file.

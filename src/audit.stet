@@ -1,5 +1,5 @@
-// The last word on a plan. The planner is clever, so nothing is saved until this plain check
-// agrees.
+// Checks a plan's map as a whole. The planner is clever, so nothing is saved until these plain
+// checks agree, along with those in steps.stet.
 import ./catalog { Block, PlacedFile, extent_count, extent_total, no_block }
 import ./matches { MinRun }
 import ./space

@@ -155,7 +155,6 @@ pub fn count_extents(blocks: [Block]) -> Size {
 
   var count = min(blocks.size, 1)
   for at in 1..blocks.size { count += Int(not follows(blocks[at - 1], blocks[at])) }
-
   count
 }
 

@@ -40,9 +40,16 @@ pub fn dedupe(image: Path, min_run: MinRun, allowance: Allowance, is_dry_run: Bo
     )
   }
 
+  // Only identical files are shared, and runs that are long enough and pay for themselves.
   claim before volume.Volume.commit(target, map) {
     last survey.survey(_, _, _) returned surveyed
-      and keeps_rules(target.catalog, lay_out(target.catalog.sites), map, surveyed.labels, min_run)
+      and shares_only_what_it_may(
+        target.catalog,
+        lay_out(target.catalog.sites),
+        map,
+        surveyed.labels,
+        min_run,
+      )
   }
 
   // A saved map leaves nothing for a second merge, which then saves nothing.
@@ -102,7 +109,7 @@ pub fn dedupe(image: Path, min_run: MinRun, allowance: Allowance, is_dry_run: Bo
   text
 }
 
-spec fn keeps_rules(
+spec fn shares_only_what_it_may(
   before: Catalog,
   files: [PlacedFile],
   after: [Block],

@@ -1,7 +1,7 @@
 // Checks the steps by which a plan says that it reached its map, by taking them again.
 //
 // First each file takes the blocks of an identical one, which may be itself. Then the runs are
-// shared, one at a time. This uses none of the planner's tests, so a slip there can't get past.
+// shared, one at a time. The rules are worked out afresh here, so a planner's slip can't pass.
 part proofs/steps
 
 import ./catalog { Block, PlacedFile, extent_total, file_at, is_end_to_end, start_of }
