@@ -10,8 +10,8 @@
 // writes to a block.
 import crc
 import file_changes
-import file_details
 import io
+import system
 import ./catalog { Block, Catalog, block_size, max_blocks }
 
 const magic = "RUNMRG01"
@@ -81,10 +81,10 @@ fn publish(image: io.File, header: Header, encoded_catalog: [u8]) {
 // Makes a volume, and fails if the name is taken. `fill` passes on the blocks' bytes, in order, and
 // returns the catalog.
 pub fn create<E>(path: Path, fill: fn(fn([u8]) fails io.Error) -> Catalog fails E | io.Error) {
+  system.private_file_modes()  // It holds every customer's passwords.
   image = io.create_new(path, replacing: none)
   {
     image.lock()
-    file_details.set_metadata(image, mode: 0o600)  // It holds every customer's passwords.
     write_new(image, fill)
     io.sync_parent(path)
   } catch e {
