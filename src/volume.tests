@@ -41,3 +41,12 @@ test "only its owner can open a new volume, from the moment that it has a name" 
     expect file_details.metadata("v", follow: false)?.mode == 0o600
   }
 }
+
+test "a power cut that garbles the write in progress doesn't destroy a new volume" {
+  create_sample()
+  Disk.garbles_torn_writes = true
+  Disk.power_loss_after = 1
+  expect open_to_edit("v") fails io.Error { .. }
+  Disk.restart(each(0..50))
+  expect open_to_read("v").catalog.map == [0, 1, 2, 3]
+}
