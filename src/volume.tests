@@ -50,3 +50,46 @@ test "a power cut that garbles the write in progress doesn't destroy a new volum
   Disk.restart(each(0..50))
   expect open_to_read("v").catalog.map == [0, 1, 2, 3]
 }
+
+type SampleBlock = u32 where it < 4
+type ChangeCount = Int where 0 <= it < 12
+
+// What goes wrong, after this many writes, syncs and other changes.
+type Mishap = nothing | power_cut(ChangeCount) | disk_error(ChangeCount)
+
+data Attempt { map: [SampleBlock; 4], mishap: Mishap }
+
+// Does to the image what a merge does, and returns whether that succeeded.
+fn try_to_save(map: [Block]) -> Bool {
+  {
+    var opened = open_to_edit("v")
+    if opened.catalog.map != map { opened.commit(map) }
+  } catch io.Error(_) {
+    return false
+  }
+
+  true
+}
+
+test "through any mishaps, the map is the last one that was saved, or one that was tried since" (
+  attempts: [Attempt; 4],
+  seed: u16,
+) {
+  create_sample()
+  Disk.garbles_torn_writes = true
+  var allowed: List<List<Block>> = [[0, 1, 2, 3]]
+  for n, attempt in attempts {
+    map = attempt.map.map(block => Block(block))
+    if attempt.mishap is :power_cut(changes) { Disk.power_loss_after = changes }
+    if attempt.mishap is :disk_error(changes) { Disk.failing_changes = [changes] }
+    if try_to_save(map) { allowed.clear() } else { expect attempt.mishap is not :nothing }
+    allowed.push(map)
+
+    Disk.failing_changes = []
+    if attempt.mishap is :power_cut(_) { Disk.restart(Int(seed) + n) }
+    expect allowed.has(open_to_read("v").catalog.map)
+  }
+
+  Disk.restart(seed)
+  expect allowed.has(open_to_read("v").catalog.map)
+}
