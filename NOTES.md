@@ -43,8 +43,10 @@ SPEC.md is a short brief. Each of these was decided without the owner.
   blocks that are kept in more places than that may be missed.
 - A merge never takes a free block, so a higher minimum later on doesn't undo earlier sharing.
 - Freed blocks keep their bytes, and the image file doesn't get smaller.
-- Blocks have no checksums. If the newer of the two headers is damaged, the volume reads as it did
-  before its last merge.
+- Blocks have no checksums, and the catalog has no spare copy. The header has one, so damage to
+  either is passed over, and mended by the next merge.
+- A volume from an earlier release has no spare header until it's next merged, even if that shares
+  nothing. Until then, losing the newer header makes it read as it did before its last merge.
 - Commands on one volume wait for a merge, and a merge waits for them.
 - A merge is saved before its report is printed, so it stands even if the report is lost.
 - `pack` and `generate` never replace a file, and make a volume that only its owner can read. One

@@ -5,9 +5,13 @@
 //   n x 4 KiB the blocks
 //   the rest  the catalog, wherever the header says
 //
-// The sound header with the higher generation is the live one. A merge writes a new catalog beside
-// the live one and then overwrites the other header, so it takes effect all at once. It never
-// writes to a block.
+// The sound header with the higher generation is the live one. Generations take turns with the two
+// slots, and the other slot holds a spare copy. A merge writes a new catalog beside the live one
+// and then puts a new header over the spare, so it takes effect all at once. Last, it makes a new
+// spare. It never writes to a block.
+//
+// A power cut may garble whatever is being written, so a slot is only written while the other has a
+// header to fall back on.
 import crc
 import file_changes
 import io
@@ -43,6 +47,8 @@ fn offset_of(block: u32) -> Offset { first_block_at + Int(block) * block_size }
 
 fn Header.offset(self) -> Offset { @generation % 2 * block_size }
 
+fn Header.spare_offset(self) -> Offset { block_size - @offset() }
+
 fn Header.encode(self) -> List<u8> {
   var encoded = copy magic.bytes
   encoded.put_le64(u64(@generation))
@@ -69,13 +75,27 @@ fn decode_header(encoded: [u8]) -> Header? {
   }
 }
 
+fn read_header(image: io.File, at: Offset) -> Header? {
+  decode_header(try image.read_exact(at, header_size))
+}
+
+fn save_header(image: io.File, header: Header, at: Offset) {
+  claim if succeeds { io.File.sync returned _ }
+  claim before io.File.sync(_) { io.File.write_at returned _ }
+
+  image.write_at(at, header.encode())
+  image.sync()
+}
+
 // Writes a catalog and then the header that points to it, so that a crash can't leave a header
 // without its catalog.
 fn publish(image: io.File, header: Header, encoded_catalog: [u8]) {
+  claim before save_header(_, _, _) { io.File.sync returned _ }
+
   image.write_at(header.catalog_at, encoded_catalog)
   image.sync()
-  image.write_at(header.offset(), header.encode())
-  image.sync()
+  save_header(image, header, header.offset())
+  save_header(image, header, header.spare_offset())
 }
 
 // Makes a volume, and fails if the name is taken. `fill` passes on the blocks' bytes, in order, and
@@ -135,21 +155,27 @@ pub fn open_to_edit(path: Path) -> Volume {
   image = io.open_to_write(path, create: false)
   image.lock()
   opened = load(image)
-
-  // A run that was killed, or whose sync failed, may have left a header that reads back but isn't
-  // on the disk. It has to be there before this run relies on it, and a sync alone doesn't retry
-  // it.
-  opened.image.write_at(opened.header.offset(), opened.header.encode())
-  opened.image.sync()
+  mend_headers(opened.image, opened.header)
   opened
+}
+
+// A run that was killed, or whose sync failed, may have left a header that reads back but isn't on
+// the disk. It has to be there before this run relies on it, and a sync alone doesn't retry it.
+fn mend_headers(image: io.File, live: Header) {
+  // The spare isn't touched until the live header is on the disk. So that's only in doubt if the
+  // spare's slot still has an older one.
+  is_in_doubt = read_header(image, live.spare_offset()) is some(spare) and spare != live
+  if is_in_doubt or read_header(image, live.offset()) != live {
+    save_header(image, live, live.offset())
+  }
+
+  save_header(image, live, live.spare_offset())
 }
 
 fn load(take image: io.File) -> Volume {
   var headers = List<Header>()
   for at in [0, block_size] {
-    if decode_header(image.read_exact(at, header_size) else []) is some(sound) {
-      headers.push(sound)
-    }
+    if read_header(image, at) is some(sound) { headers.push(sound) }
   }
 
   header = headers.max_by(sound => sound.generation) else fail Fault.not_a_volume
@@ -180,8 +206,13 @@ pub fn Volume.commit(edit self, map: [Block]) {
 
   claim before io.File.resize(_, size) { size >= offset_of(old @header.block_count) }
 
-  // It leaves the live header and catalog whole, for a crash to fall back on.
-  claim before io.File.write_at(_, at, bytes) { (old @header).is_clear_of(at, at + bytes.size) }
+  // It leaves the live catalog whole, for a crash to fall back on, and the live header too until a
+  // new one has been synced.
+  claim before io.File.write_at(_, at, bytes) {
+    (old @header).is_clear_of(at, at + bytes.size)
+      or (save_header returned _ and at + bytes.size <= first_block_at)
+  }
+
   claim before io.File.resize(_, size) { size >= old @header.catalog_at + old @header.catalog_size }
   claim never uses files except [io.File.write_at, io.File.resize, io.File.sync]
 

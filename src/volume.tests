@@ -93,3 +93,32 @@ test "through any mishaps, the map is the last one that was saved, or one that w
   Disk.restart(seed)
   expect allowed.has(open_to_read("v").catalog.map)
 }
+
+test "damage to either header loses nothing, and the next merge mends it" {
+  create_sample()
+  maps: List<List<Block>> = [[0, 1, 2, 3], [0, 1, 0, 1], [0, 0, 0, 0]]
+  merges = each(0..3)
+  for map in maps[1..=merges] { expect try_to_save(map) }
+
+  whole = copy Fs.files["v"]
+  at = each(0, block_size)
+  Fs.files["v"][at + 9] ^= 1
+  expect open_to_read("v").catalog.map == maps[merges]
+  expect try_to_save(maps[merges]) and Fs.files["v"] == whole
+}
+
+// Earlier releases kept no spare. Its slot was empty, or had the header before the live one.
+test "a volume with no spare header is read, and gets one" {
+  create_sample()
+  var earlier = List.filled(header_size, u8(0)), map: List<Block> = [0, 1, 2, 3]
+  if each(false, true) {
+    (earlier, map) = (copy Fs.files["v"][..header_size], [0, 1, 0, 1])
+    expect try_to_save(map)
+  }
+
+  whole = copy Fs.files["v"]
+  at = open_to_read("v").header.spare_offset()
+  Fs.files["v"][at..at + header_size].copy_from(earlier)
+  expect open_to_read("v").catalog.map == map
+  expect try_to_save(map) and Fs.files["v"] == whole
+}
