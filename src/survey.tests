@@ -3,20 +3,22 @@ import ./catalog { Catalog, File, Site }
 
 with Fs, Disk, FileInfo, FileControl = FakeDisk.new()
 
-// Makes a volume with one file. Its blocks are zeros, apart from one byte each at `offset`.
-fn volume_of(marks: [u8], map: [Block], offset: Size = 0) -> Volume {
+// Makes a volume with one file.
+fn volume_with(blocks: [List<u8>], map: [Block]) -> Volume {
   volume.create("v", add => {
-    for mark in marks {
-      var bytes = [u8(0); block_size]
-      bytes[offset] = mark
-      add(bytes)
-    }
-
+    for bytes in blocks { add(bytes) }
     site = Site { name: "a.ie", files: [File { path: "f", size: map.size * block_size }] }
-    Catalog { sites: [site], map: copy map, block_count: marks.size }
+    Catalog { sites: [site], map: copy map, block_count: blocks.size }
   })
 
   volume.open_to_read("v")
+}
+
+// Its blocks are zeros, apart from one byte each at `offset`.
+fn volume_of(marks: [u8], map: [Block], offset: Size = 0) -> Volume {
+  var blocks = List.filled(marks.size, List.filled(block_size, u8(0)))
+  for n, mark in marks { blocks[n][offset] = mark }
+  volume_with(blocks, map)
 }
 
 fn in_order(count: Size) -> List<Block> { List.filled_by(count, block => Block(block)) }
@@ -60,4 +62,16 @@ test "with a poor fingerprint, a label is still the first block with its bytes" 
   for block, label in survey_with(opened, allowance, bytes => u64(bytes[0] % 4) << 62).labels {
     expect marks.find(marks[block]) == Int(label)
   }
+}
+
+// Each of these blocks differs from zeros in two words. For half of all seeds, XXH64 lets the
+// second cancel the first.
+test "a customer can't prepare blocks whose fingerprints collide" (seed: u64) {
+  var blocks = List.filled(64, List.filled(block_size, u8(0)))
+  for n in 0..blocks.size {
+    blocks[n].store_le64(64 * n, 0x168d_4baf_0000_0000)
+    blocks[n].store_le64(64 * n + 32, 1 << 63)
+  }
+
+  expect survey(volume_with(blocks, in_order(64)), 2000, seed).collisions.size == 0
 }
