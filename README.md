@@ -15,7 +15,7 @@ allowance, it makes several passes over slices of the hash range, and gets the s
     ./runmerge dedupe demo.img --memory 16K
     ./runmerge sums demo.img | cmp - before.txt
 
-The report looks like this. The number of passes can vary, since each run seeds its own hash.
+The report looks like this. The number of passes can vary, since each run has its own hash key.
 
     Site      Blocks  Freed  Recovered
     site1.ie   3,550      0        0 B

@@ -81,7 +81,7 @@ pub fn dedupe(image: Path, min_run: MinRun, allowance: Allowance, is_dry_run: Bo
   ]
 
   var opened = if is_dry_run { volume.open_to_read(image) } else { volume.open_to_edit(image) }
-  found = survey.survey(opened, allowance, u64(Random.below(Int.max_value())))
+  found = survey.survey(opened, allowance, random_hash_key())
   planned = plan.plan(opened.catalog, found.labels, min_run)
   files = lay_out(opened.catalog.sites)
   if not audit.is_safe(opened.catalog.map, planned.map, found.labels) {
@@ -107,6 +107,12 @@ pub fn dedupe(image: Path, min_run: MinRun, allowance: Allowance, is_dry_run: Bo
   }
 
   text
+}
+
+fn random_hash_key() -> [u8; 16] {
+  var key = [u8(0); 16]
+  key.copy_from(Random.bytes(16))
+  key
 }
 
 spec fn shares_only_what_it_may(

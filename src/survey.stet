@@ -4,7 +4,7 @@
 // fingerprint only suggests that block, and the label is given once the two have compared equal.
 // Everything after this module works on labels, so it doesn't depend on how many passes were made.
 import cores
-import xxh
+import siphash
 import ./catalog { Block, block_size, no_block }
 import ./fingerprints { Allowance, Table }
 import ./space
@@ -36,15 +36,16 @@ pub spec fn labels_are_true(labels: [Block], contents: [u8]) -> Bool {
   }
 }
 
-// The seed keeps a customer from preparing blocks that collide with other people's.
-pub fn survey(opened: Volume, allowance: Allowance, seed: u64) -> Survey {
+// Blocks whose fingerprints collide are all compared with each other. So the hash has a secret key,
+// which keeps a customer from preparing them. A seed for a faster hash, such as XXH64, wouldn't.
+pub fn survey(opened: Volume, allowance: Allowance, key: [u8; 16]) -> Survey {
   claim never uses files except [files.read]
   claim if succeeds { result.labels.size == opened.catalog.block_count }
   claim every contents: List<u8> {
     if succeeds and opened.holds(contents) { labels_are_true(result.labels, contents) }
   }
 
-  survey_with(opened, allowance, bytes => xxh.xxh64(bytes, seed))
+  survey_with(opened, allowance, bytes => siphash.siphash13(key, 0, bytes))
 }
 
 fn survey_with(
@@ -112,7 +113,7 @@ fn look_up(edit table: Table, blocks: [Block], keys: [u64]) -> List<Candidate> {
 }
 
 // A block whose fingerprint matched by chance is tried against the others that did, so the labels
-// don't depend on the seed. If they did, a second merge could find more than the first.
+// don't depend on the key. If they did, a second merge could find more than the first.
 fn Survey.label(edit self, opened: Volume, take candidates: List<Candidate>) {
   claim @labels.size == old @labels.size
   claim every contents: List<u8> {
