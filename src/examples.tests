@@ -4,7 +4,7 @@ import ./catalog { Block, Catalog, File, Site, block_size, extents, no_block }
 pub data Example { catalog: Catalog, labels: List<Block> }
 
 // Each file is a site of its own, and nothing is shared. A space in a file leaves a free block on
-// the volume, and so starts another extent.
+// the volume, and so starts another extent. A dot is a block that's like no other.
 pub fn example(files: [Str]) -> Example {
   var letters = List<u8>(), map = List<Block>(), sites = List<Site>()
   for number, text in files {
@@ -20,7 +20,10 @@ pub fn example(files: [Str]) -> Example {
 
   Example {
     catalog: Catalog { sites, map, block_count: letters.size },
-    labels: letters.map(letter => Block(letters.find(letter) else panic("it's in the list"))),
+    labels: List.filled_by(letters.size, block => {
+      if letters[block] == '.' { return Block(block) }
+      Block(letters.find(letters[block]) else panic("it's in the list"))
+    }),
   }
 }
 

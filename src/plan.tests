@@ -83,6 +83,12 @@ test "a run that starts with a very common block is found by extending backward"
   expect found[81][..4] == found[80]
 }
 
+test "long stretches of zeros are shared, though a database has many empty pages" {
+  log = ".{"0".repeat(400)}."
+  found = merged([".0".repeat(each(63, 64, 500)) + ".", log, log], 8)
+  expect Set.of(found[1] + found[2]).size == 4 + 8
+}
+
 type SmallRun = Int where 1 <= it <= 5
 
 // Neither file repeats a block, so each has one possible match, and the right answer is plain.
