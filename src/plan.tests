@@ -91,26 +91,52 @@ test "long stretches of zeros are shared, though a database has many empty pages
 
 type SmallRun = Int where 1 <= it <= 5
 
-// Neither file repeats a block, so each has one possible match, and the right answer is plain.
+const twenty_blocks = "abcdefghijklmnopqrst"
+
+// Those blocks again, in shuffled pieces, and with a few of them changed.
+fn rearranged(edit rng: Rng) -> Text {
+  var pieces = twenty_blocks.bytes.chunks(rng.between(1, 7)).map(piece => copy piece)
+  rng.shuffle(edit pieces)
+  changed = pieces.flatten().map(letter => if rng.chance(0.15) { letter - 32 } else { letter })
+  (changed + ['!']).utf8_lossy()
+}
+
+// The right blocks for the twenty and a rearranged file, if those are the first on the volume.
+// Neither file repeats a block, so each has one possible match, and the answer is plain.
+fn with_common_runs_shared(second: Str, min_run: MinRun) -> List<List<Block>> {
+  var expected = List.filled_by(second.size, at => Block(20 + at))
+  for start in 0..=second.size - min_run {
+    source = twenty_blocks.find_bytes(second[start..start + min_run]) else continue
+    for offset in 0..min_run { expected[start + offset] = Block(source + offset) }
+  }
+
+  [List.filled_by(20, at => Block(at)), expected]
+}
+
 test "two files share exactly their common runs of the minimum or more" (
   seed: u16,
   min_run: SmallRun,
 ) {
   var rng = random.new(seed)
-  first = "abcdefghijklmnopqrst"
-  var pieces = first.bytes.chunks(rng.between(1, 7)).map(piece => copy piece)
-  rng.shuffle(edit pieces)
-  second = (
-    pieces.flatten().map(letter => if rng.chance(0.15) { letter - 32 } else { letter }) + ['!']
-  ).utf8_lossy()
+  second = rearranged(edit rng)
+  expect merged([twenty_blocks, second], min_run) == with_common_runs_shared(second, min_run)
+}
 
-  var expected = List.filled_by(second.size, at => Block(first.size + at))
-  for start in 0..=second.size - min_run {
-    source = first.find_bytes(second[start..start + min_run]) else continue
-    for offset in 0..min_run { expected[start + offset] = Block(source + offset) }
+type LongerRun = Int where 2 <= it <= 6
+
+// The crowd has two copies, so it's preferred, and its blocks are the first to be kept.
+test "no number of short matches can hide a run" (seed: u16, min_run: LongerRun) {
+  var rng = random.new(seed), crowd = ""
+  second = rearranged(edit rng)
+  for start in 0..20 {
+    piece = twenty_blocks[start..].first_bytes(rng.between(1, min_run - 1))
+    if rng.chance(0.8) { crowd.add("{piece}.".repeat(rng.between(50, 100))) }
   }
 
-  expect merged([first, second], min_run) == [List.filled_by(20, at => Block(at)), expected]
+  var given = example([twenty_blocks, second, crowd, crowd])
+  given.labels.copy_items(41, 41 + crowd.size, crowd.size)  // Their dots are the same too.
+  found = layouts(given.catalog, checked_map(given, min_run))
+  expect found[..2] == with_common_runs_shared(second, min_run)
 }
 
 // Files that are pieced together from one another, over a few letters, and sometimes scattered.
