@@ -39,8 +39,9 @@ SPEC.md is a short brief. Each of these was decided without the owner.
 - The report counts a file as whole only if this merge points it at an identical file whose blocks
   it didn't already share from end to end. Every other file whose blocks change counts under runs.
 - Matches are made of whole, aligned blocks. A file's last block is padded with zeros, and counts.
-- A block is tried against the first 64 places where its bytes are kept. A run that's made only of
-  blocks that are kept in more places than that may be missed.
+- A block is tried against the first 64 places where its bytes are kept, and so is each stretch of
+  the minimum's length. So matches that are shorter than the minimum can't crowd out a run, but 64
+  longer ones that weren't worth sharing can.
 - A merge never takes a free block, so a higher minimum later on doesn't undo earlier sharing.
 - Freed blocks keep their bytes, and the image file doesn't get smaller.
 - Blocks have no checksums, and the catalog has no spare copy. The header has one, so damage to

@@ -111,6 +111,6 @@ the merge, and leave the volume as it was.
 ## The code
 
 src/dedupe.stet is the place to start, and has the claims about a whole merge. It calls `survey`
-(with `fingerprints`) to label equal blocks, `plan` (with `versions`, `runs` and `matches`) to propose
+(with `fingerprints`) to label equal blocks, `plan` (with `versions`, `runs`, `windows` and `matches`) to propose
 a new map, `audit` to check that map, `steps` (with `ledger`) to check how it was reached, and `space`
 to count the saving. src/volume.stet describes the image file.

@@ -2,13 +2,14 @@
 //
 // Files are taken in order of preference. Each is matched against the copies that have been kept so
 // far, and whatever it doesn't give up is kept for the files that follow.
-import ./catalog { Block, Span, count_extents }
+import ./catalog { Block, Span, count_extents, no_block }
 import ./matches { MinRun, Place, Run }
 import ./steps { SharedRun }
 import ./versions { Version }
+import ./windows
 
 // A block that's kept in very many places, such as a common header, would otherwise be tried
-// against them all. A run that has one is still found from its other blocks.
+// against them all.
 const max_kept_copies = 64
 
 // Repoints runs in each version's keeper, and returns them in order. The other copies are left for
@@ -27,14 +28,36 @@ pub fn share(
   // Sharing one run can make another worthwhile, so this goes round until none is left. It ends
   // because each run frees a block.
   loop {
-    var kept = KeptCopies.new(labels.size)
-    earlier = shared.size
-    for at in by_preference(all, map, min_run) {
-      shared.append(share_in_file(all[at], edit kept, edit map, edit users, labels, min_run))
+    var more = share_round(all, 1, edit map, edit users, labels, min_run)
+
+    // Short matches may have crowded out all of a run's blocks, as empty pages do to a stretch of
+    // zeros. They can't crowd out a window of the minimum.
+    if more.is_empty() {
+      more = share_round(all, min_run, edit map, edit users, labels, min_run)
     }
 
-    if shared.size == earlier { return shared }
+    if more.is_empty() { return shared }
+    shared.append(more)
   }
+}
+
+// Takes each file once, and looks for runs wherever a window of `width` blocks matches.
+fn share_round(
+  all: [Version],
+  width: Size,
+  edit map: [Block],
+  edit users: [u32],
+  labels: [Block],
+  min_run: MinRun,
+) -> List<SharedRun> {
+  order = by_preference(all, map, min_run)
+  names = windows.name(order.map(at => all[at].keeper), map, labels, width)
+  var kept = KeptCopies.new(names, labels.size), shared = List<SharedRun>()
+  for at in order {
+    shared.append(share_in_file(all[at], edit kept, edit map, edit users, labels, min_run))
+  }
+
+  shared
 }
 
 // The least fragmented file is left whole. Next comes the one with the most copies, since they'd
@@ -69,7 +92,7 @@ fn share_in_file(
     // further is found from there, and extended back.
     var next = at + 1, longest: Run? = none
     if users[map[at]] == 1 {
-      kept.each_with(labels[map[at]], source => {
+      kept.each_like(at, source => {
         run = matches.extend(Place { at, file }, source, map, labels)
         next = max(next, run.end())
         if run.size > (longest?.size else 0)
@@ -86,7 +109,7 @@ fn share_in_file(
       next = max(at + 1, run.end())
     }
 
-    for passed in at..next { kept.add(Place { at: passed, file }, map[passed], labels) }
+    for passed in at..next { kept.add(Place { at: passed, file }, map[passed]) }
     at = next
   }
 
@@ -101,21 +124,31 @@ fn repoint(run: Run, edit map: [Block], edit users: [u32]) {
   }
 }
 
-// For each label, a linked list of the places where a block with that label is kept, oldest first.
-// A link is an index in `entries` plus one, or 0 at the end.
-type KeptCopies { first: List<u32>, entries: List<Entry> = [], is_seen: List<Bool> }
+// For each window's name, a linked list of the places where it's kept, oldest first. A link is an
+// index in `entries` plus one, or 0 at the end.
+type KeptCopies {
+  names: List<u32>,  // by position
+  first: List<u32>,  // by name
+  entries: List<Entry> = [],
+  is_seen: List<Bool>,  // by block
+}
 
 // This is a Place in half the memory.
 data Entry { at: u32, file_start: u32, file_end: u32, next: u32 = 0 }
 
-fn KeptCopies.new(block_count: Size) -> KeptCopies {
-  KeptCopies { first: List.filled(block_count, u32(0)), is_seen: List.filled(block_count, false) }
+fn KeptCopies.new(take names: List<u32>, block_count: Size) -> KeptCopies {
+  KeptCopies {
+    first: List.filled(max(names.size, block_count), u32(0)),
+    is_seen: List.filled(block_count, false),
+    names,
+  }
 }
 
 // A block is listed once, however many files share it.
-fn KeptCopies.add(edit self, place: Place, block: Block, labels: [Block]) {
-  if replace(edit @is_seen[block], true) { return }
-  var last: u32 = 0, link = @first[labels[block]], count = 0
+fn KeptCopies.add(edit self, place: Place, block: Block) {
+  name = @names[place.at]
+  if name == no_block or replace(edit @is_seen[block], true) { return }
+  var last: u32 = 0, link = @first[name], count = 0
   while link != 0 {
     (last, link) = (link, @entries[link - 1].next)
     count += 1
@@ -129,11 +162,13 @@ fn KeptCopies.add(edit self, place: Place, block: Block, labels: [Block]) {
   })
 
   added = u32(@entries.size)
-  if last == 0 { @first[labels[block]] = added } else { @entries[last - 1].next = added }
+  if last == 0 { @first[name] = added } else { @entries[last - 1].next = added }
 }
 
-fn KeptCopies.each_with(self, label: Block, visit: fn(Place)) {
-  var link = @first[label]
+// Visits the places whose windows match the one at this position.
+fn KeptCopies.each_like(self, at: Size, visit: fn(Place)) {
+  if @names[at] == no_block { return }
+  var link = @first[@names[at]]
   while link != 0 {
     entry = @entries[link - 1]
     visit(Place { at: entry.at, file: Span { start: entry.file_start, end: entry.file_end } })
