@@ -1,3 +1,4 @@
+import random
 import ./catalog { lay_out }
 import ./examples { Example, example }
 
@@ -34,4 +35,25 @@ fn runs_by_round(given: Example, min_run: MinRun) -> List<Size> {
 test "a chain of runs that each wait for the next is shared in one round" {
   pieces = List.filled_by(20, n => Span { start: 1 + 8 * n, end: 9 + 8 * n })
   expect runs_by_round(pieced(161, pieces, 2), 8) == [20]
+}
+
+type SmallRun = Int where 2 <= it <= 8
+type Copies = Int where 1 <= it <= 4
+
+// The pieces touch, overlap or leave gaps, and many of them are only just worth sharing.
+test "a file of any number of pieces is done in a few rounds" (
+  seed: u32,
+  min_run: SmallRun,
+  copies: Copies,
+) {
+  var rng = random.new(seed), pieces = List<Span>(), end = 1
+  (most_extra, most_overlap) = (rng.below(2 * min_run), rng.below(2 * min_run))
+  for _ in 0..rng.between(1, 100) {
+    start = if rng.chance(0.03) { end + 1 } else { max(1, end - rng.between(0, most_overlap)) }
+    end = max(end + 1, start + min_run + rng.between(0, most_extra))
+    pieces.push(Span { start, end })
+  }
+
+  rng.shuffle(edit pieces)
+  expect runs_by_round(pieced(end, pieces, copies), min_run).size <= 4
 }
