@@ -83,37 +83,58 @@ fn share_in_file(
   labels: [Block],
   min_run: MinRun,
 ) -> List<SharedRun> {
-  claim before repoint(run, _, _) { run.size >= min_run }
-
   file = version.keeper
-  var at = file.start, shared = List<SharedRun>()
+  var at = file.start, shared = List<SharedRun>(), passed_over = List<Size>()
   while at < file.end {
     // The search skips what a match has covered, even one that's left alone. A run that reaches
     // further is found from there, and extended back.
-    var next = at + 1, longest: Run? = none
-    if users[map[at]] == 1 {
-      kept.each_like(at, source => {
-        run = matches.extend(Place { at, file }, source, map, labels)
-        next = max(next, run.end())
-        if run.size > (longest?.size else 0)
-            and run.is_worth_sharing(version, map, users, min_run) {
-          longest = run
-        }
-      })
-    }
-
-    if longest is some(run) {
-      repoint(run, edit map, edit users)
-      targets = version.copies().map(each => Size(each.start + run.target - file.start))
-      shared.push(SharedRun { targets, source: run.source, size: run.size })
-      next = max(at + 1, run.end())
-    }
-
+    (run, end) = share_at(at, version, kept, edit map, edit users, labels, min_run)
+    if run is some(done) { shared.push(done) } else if end > at { passed_over.push(at) }
+    next = max(at + 1, end)
     for passed in at..next { kept.add(Place { at: passed, file }, map[passed]) }
     at = next
   }
 
+  // A run costs less once the one after it has made the break between them. Trying those again from
+  // the end shares a whole chain of them now, where each would otherwise take another round.
+  if shared.is_empty() { return shared }
+  for earlier in reverse passed_over {
+    (run, _) = share_at(earlier, version, kept, edit map, edit users, labels, min_run)
+    if run is some(done) { shared.push(done) }
+  }
+
   shared
+}
+
+// Shares the longest worthwhile run through this position, and returns it with its end. If there's
+// none, the end is that of the furthest match, or else this position.
+fn share_at(
+  at: Size,
+  version: Version,
+  kept: KeptCopies,
+  edit map: [Block],
+  edit users: [u32],
+  labels: [Block],
+  min_run: MinRun,
+) -> (SharedRun?, Size) {
+  claim before repoint(run, _, _) { run.size >= min_run }
+
+  if users[map[at]] != 1 { return (none, at) }
+  file = version.keeper
+  var furthest = at, longest: Run? = none
+  kept.each_like(at, source => {
+    if at <= source.at < file.end { return }  // A file only shares with its earlier parts.
+    run = matches.extend(Place { at, file }, source, map, labels)
+    furthest = max(furthest, run.end())
+    if run.size > (longest?.size else 0) and run.is_worth_sharing(version, map, users, min_run) {
+      longest = run
+    }
+  })
+
+  run = longest else return (none, furthest)
+  repoint(run, edit map, edit users)
+  targets = version.copies().map(each => Size(each.start + run.target - file.start))
+  (SharedRun { targets, source: run.source, size: run.size }, run.end())
 }
 
 fn repoint(run: Run, edit map: [Block], edit users: [u32]) {
