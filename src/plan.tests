@@ -89,6 +89,13 @@ test "long stretches of zeros are shared, though a database has many empty pages
   expect Set.of(found[1] + found[2]).size == 4 + 8
 }
 
+// Blocks that two files use are freed by neither, so the first has to share its zeros in time.
+test "a stretch of zeros is shared with itself before another file is pointed at it" {
+  log = "x{"0".repeat(400)}."
+  found = merged([".0".repeat(each(63, 64, 500)) + ".", log, log], 8)
+  expect Set.of(found[1] + found[2]).size <= 3 + 2 * 8
+}
+
 type SmallRun = Int where 1 <= it <= 5
 
 const twenty_blocks = "abcdefghijklmnopqrst"
