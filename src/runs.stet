@@ -2,7 +2,7 @@
 //
 // Files are taken in order of preference. Each is matched against the copies that have been kept so
 // far, and whatever it doesn't give up is kept for the files that follow.
-import ./catalog { Block, Span, count_extents, no_block }
+import ./catalog { Block, Span, count_extents }
 import ./matches { MinRun, Place, Run }
 import ./steps { SharedRun }
 import ./versions { Version }
@@ -27,34 +27,37 @@ pub fn share(
 
   // Sharing one run can make another worthwhile, so this goes round until none is left. It ends
   // because each run frees a block.
+  names = windows.name(all.map(version => labels_of(version, map, labels)), min_run)
   loop {
-    var more = share_round(all, 1, edit map, edit users, labels, min_run)
-
-    // Short matches may have crowded out all of a run's blocks, as empty pages do to a stretch of
-    // zeros. They can't crowd out a window of the minimum.
-    if more.is_empty() {
-      more = share_round(all, min_run, edit map, edit users, labels, min_run)
-    }
-
+    more = share_round(all, names, edit map, edit users, labels, min_run)
     if more.is_empty() { return shared }
     shared.append(more)
   }
 }
 
-// Takes each file once, and looks for runs wherever a window of `width` blocks matches.
+fn labels_of(version: Version, map: [Block], labels: [Block]) -> List<Block> {
+  version.keeper.of(map).map(block => labels[block])
+}
+
+// Searches each file by its single blocks, and then by its windows of the minimum. Short matches
+// may have crowded out all of a run's blocks, as empty pages do to a stretch of zeros, but they
+// can't crowd out a window.
 fn share_round(
   all: [Version],
-  width: Size,
+  window_names: [List<u32>],
   edit map: [Block],
   edit users: [u32],
   labels: [Block],
   min_run: MinRun,
 ) -> List<SharedRun> {
-  order = by_preference(all, map, min_run)
-  names = windows.name(order.map(at => all[at].keeper), map, labels, width)
-  var kept = KeptCopies.new(names, labels.size), shared = List<SharedRun>()
-  for at in order {
-    shared.append(share_in_file(all[at], edit kept, edit map, edit users, labels, min_run))
+  var by_label = KeptCopies.new(labels.size), by_window = KeptCopies.new(labels.size)
+  var shared = List<SharedRun>()
+  for at in by_preference(all, map, min_run) {
+    version = all[at]
+    own = labels_of(version, map, labels)
+    shared += share_in_file(version, own, edit by_label, edit map, edit users, labels, min_run)
+    names = window_names[at]
+    shared += share_in_file(version, names, edit by_window, edit map, edit users, labels, min_run)
   }
 
   shared
@@ -74,9 +77,10 @@ fn by_preference(all: [Version], map: [Block], min_run: MinRun) -> List<Size> {
   ranked.map(((_, _, _, at)) => at)
 }
 
-// Returns the runs that it shared.
+// Returns the runs that it shared. `names` are those of the file's blocks, or of its windows.
 fn share_in_file(
   version: Version,
+  names: [u32],
   edit kept: KeptCopies,
   edit map: [Block],
   edit users: [u32],
@@ -84,14 +88,19 @@ fn share_in_file(
   min_run: MinRun,
 ) -> List<SharedRun> {
   file = version.keeper
+  names_end = file.start + names.size
   var at = file.start, shared = List<SharedRun>(), passed_over = List<Size>()
-  while at < file.end {
+  while at < names_end {
     // The search skips what a match has covered, even one that's left alone. A run that reaches
     // further is found from there, and extended back.
-    (run, end) = share_at(at, version, kept, edit map, edit users, labels, min_run)
+    name = names[at - file.start]
+    (run, end) = share_at(at, name, version, kept, edit map, edit users, labels, min_run)
     if run is some(done) { shared.push(done) } else if end > at { passed_over.push(at) }
-    next = max(at + 1, end)
-    for passed in at..next { kept.add(Place { at: passed, file }, map[passed]) }
+    next = min(max(at + 1, end), names_end)
+    for passed in at..next {
+      kept.add(names[passed - file.start], Place { at: passed, file }, map[passed])
+    }
+
     at = next
   }
 
@@ -99,7 +108,8 @@ fn share_in_file(
   // the end shares a whole chain of them now, where each would otherwise take another round.
   if shared.is_empty() { return shared }
   for earlier in reverse passed_over {
-    (run, _) = share_at(earlier, version, kept, edit map, edit users, labels, min_run)
+    name = names[earlier - file.start]
+    (run, _) = share_at(earlier, name, version, kept, edit map, edit users, labels, min_run)
     if run is some(done) { shared.push(done) }
   }
 
@@ -110,6 +120,7 @@ fn share_in_file(
 // none, the end is that of the furthest match, or else this position.
 fn share_at(
   at: Size,
+  name: u32,
   version: Version,
   kept: KeptCopies,
   edit map: [Block],
@@ -122,7 +133,7 @@ fn share_at(
   if users[map[at]] != 1 { return (none, at) }
   file = version.keeper
   var furthest = at, longest: Run? = none
-  kept.each_like(at, source => {
+  kept.each_with(name, source => {
     if at <= source.at < file.end { return }  // A file only shares with its earlier parts.
     run = matches.extend(Place { at, file }, source, map, labels)
     furthest = max(furthest, run.end())
@@ -145,30 +156,21 @@ fn repoint(run: Run, edit map: [Block], edit users: [u32]) {
   }
 }
 
-// For each window's name, a linked list of the places where it's kept, oldest first. A link is an
-// index in `entries` plus one, or 0 at the end.
-type KeptCopies {
-  names: List<u32>,  // by position
-  first: List<u32>,  // by name
-  entries: List<Entry> = [],
-  is_seen: List<Bool>,  // by block
-}
+// For each name, a linked list of the places where a block or a window with that name is kept,
+// oldest first. A link is an index in `entries` plus one, or 0 at the end.
+type KeptCopies { first: List<u32> = [], entries: List<Entry> = [], is_seen: List<Bool> }
 
 // This is a Place in half the memory.
 data Entry { at: u32, file_start: u32, file_end: u32, next: u32 = 0 }
 
-fn KeptCopies.new(take names: List<u32>, block_count: Size) -> KeptCopies {
-  KeptCopies {
-    first: List.filled(max(names.size, block_count), u32(0)),
-    is_seen: List.filled(block_count, false),
-    names,
-  }
+fn KeptCopies.new(block_count: Size) -> KeptCopies {
+  KeptCopies { is_seen: List.filled(block_count, false) }
 }
 
 // A block is listed once, however many files share it.
-fn KeptCopies.add(edit self, place: Place, block: Block) {
-  name = @names[place.at]
-  if name == no_block or replace(edit @is_seen[block], true) { return }
+fn KeptCopies.add(edit self, name: u32, place: Place, block: Block) {
+  if replace(edit @is_seen[block], true) { return }
+  @first.grow_to(Int(name) + 1, 0)
   var last: u32 = 0, link = @first[name], count = 0
   while link != 0 {
     (last, link) = (link, @entries[link - 1].next)
@@ -186,10 +188,8 @@ fn KeptCopies.add(edit self, place: Place, block: Block) {
   if last == 0 { @first[name] = added } else { @entries[last - 1].next = added }
 }
 
-// Visits the places whose windows match the one at this position.
-fn KeptCopies.each_like(self, at: Size, visit: fn(Place)) {
-  if @names[at] == no_block { return }
-  var link = @first[@names[at]]
+fn KeptCopies.each_with(self, name: u32, visit: fn(Place)) {
+  var link = @first.get(name) else 0
   while link != 0 {
     entry = @entries[link - 1]
     visit(Place { at: entry.at, file: Span { start: entry.file_start, end: entry.file_end } })

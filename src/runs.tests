@@ -23,8 +23,9 @@ fn pieced(target_size: Size, pieces: [Span], copies: Size) -> Example {
 fn runs_by_round(given: Example, min_run: MinRun) -> List<Size> {
   all = versions.group(lay_out(given.catalog.sites), given.catalog.map, given.labels)
   var map = copy given.catalog.map, users = List.filled(map.size, u32(1)), counts = List<Size>()
+  names = windows.name(all.map(version => labels_of(version, map, given.labels)), min_run)
   loop {
-    shared = share_round(all, 1, edit map, edit users, given.labels, min_run)
+    shared = share_round(all, names, edit map, edit users, given.labels, min_run)
     if shared.is_empty() { return counts }
     counts.push(shared.size)
   }

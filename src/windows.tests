@@ -1,26 +1,17 @@
-import ./catalog { lay_out }
-import ./examples { example }
-
-type Letter = u8 where 'a' <= it <= 'b'
+type Label = u32 where it < 2
 type Width = Int where 1 <= it <= 7
 
 test "windows have the same name exactly when they hold the same bytes" (
-  letters: [List<Letter>; 3],
+  labels: [List<Label>; 3],
   width: Width,
 ) {
-  texts = letters.map(file => file.map(letter => u8(letter)).utf8_lossy())
-  given = example(texts.map(text => text[..]))
-  files = lay_out(given.catalog.sites).map(file => file.span)
-  names = name(files, given.catalog.map, given.labels, width)
-
-  var by_bytes = Map<Text, u32>()
-  for n, text in texts {
-    for at in 0..text.size {
-      found = names[files[n].start + at]
-      expect (found == no_block) == (at + width > text.size)
-      if found != no_block {
-        expect by_bytes.get_or_insert(text[at..at + width], found) == found
-      }
+  files = labels.map(file => file.map(label => Block(label)))
+  names = name(files, width)
+  var by_bytes = Map<List<Block>, u32>()
+  for n, file in files {
+    expect names[n].size == max(file.size - width + 1, 0)
+    for at, found in names[n] {
+      expect by_bytes.get_or_insert(file[at..at + width], found) == found
     }
   }
 
