@@ -66,3 +66,10 @@ test "a damaged catalog never points outside the volume" (at: u16, byte: u8) {
     expect catalog.map.size == catalog.sites.sum(site => site.block_count())
   }
 }
+
+test "a forged catalog is refused, however many blocks its files add up to" {
+  set_time_limit(120s)
+  files = List.filled((1 << 24) + 1, File { path: "", size: max_blocks * block_size })
+  expect decode(bytes.encode(Saved { sites: [Site { name: "a.ie", files }], extents: [] }), 0)
+    is none
+}

@@ -122,3 +122,11 @@ test "a volume with no spare header is read, and gets one" {
   expect open_to_read("v").catalog.map == map
   expect try_to_save(map) and Fs.files["v"] == whole
 }
+
+test "a merge refuses a forged header whose generation can't go higher" {
+  create_sample()
+  forged = Header { ..open_to_read("v").header, generation: 1 << 56 }.encode()
+  Fs.files["v"][..header_size].copy_from(forged)
+  expect try_to_save([0, 0, 0, 0]) fails Fault(_)
+  expect open_to_read("v").catalog.map == [0, 1, 2, 3]
+}
