@@ -184,6 +184,7 @@ spec fn fits(sites: [Site], map: [Int], block_count: Int) -> Bool {
 
 // Returns none unless the catalog is sound.
 pub fn decode(encoded: [u8], block_count: Size) -> Catalog? {
+  claim never panics
   claim if result is some(decoded) { decoded.is_sound() and decoded.block_count == block_count }
   claim if bytes.try_decode<Saved>(encoded) is some(saved) {
     if fits(saved.sites, blocks_in(saved.extents), block_count)

@@ -130,3 +130,12 @@ test "a merge refuses a forged header whose generation can't go higher" {
   expect try_to_save([0, 0, 0, 0]) fails Fault(_)
   expect open_to_read("v").catalog.map == [0, 1, 2, 3]
 }
+
+test "whatever a header says, a merge either refuses the volume or saves its map" (drawn: Header) {
+  create_sample()
+  real = open_to_read("v").header
+  forged = each(drawn, Header { ..real, generation: drawn.generation }).encode()
+  for at in [0, block_size] { Fs.files["v"][at..at + header_size].copy_from(forged) }
+  is_saved = try_to_save([0, 0, 0, 0]) catch Fault(_) { return }
+  expect is_saved and open_to_read("v").catalog.map == [0, 0, 0, 0]
+}
