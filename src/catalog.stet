@@ -175,11 +175,32 @@ pub fn Catalog.encode(self) -> List<u8> {
 // Whether the map has a block of the volume for each position, and no more.
 pub spec fn Catalog.is_sound(self) -> Bool { fits(@sites, @map, @block_count) }
 
+spec fn position_total(sites: [Site]) -> Int {
+  sites.sum(site => site.files.sum(file => file.size.ceil_div(block_size)))
+}
+
 spec fn fits(sites: [Site], map: [Int], block_count: Int) -> Bool {
-  map.size == sites.sum(site => site.files.sum(file => file.size.ceil_div(block_size)))
+  map.size == position_total(sites)
     and map.size <= max_blocks
     and block_count <= max_blocks
     and every block in map { block < block_count }
+}
+
+// Returns none if there are more than a volume can number.
+fn count_positions(sites: [Site]) -> Size? {
+  claim never panics
+  claim result == if position_total(sites) <= max_blocks { position_total(sites) } else { none }
+
+  var positions: Size = 0
+  for n, site in sites {
+    invariant positions == position_total(sites[..n]) and positions <= max_blocks
+
+    more = site.files.sum(file => i128(file.block_count()))
+    if more > max_blocks - positions { return none }
+    positions += Int(more)
+  }
+
+  positions
 }
 
 // Returns none unless the catalog is sound.
@@ -196,9 +217,9 @@ pub fn decode(encoded: [u8], block_count: Size) -> Catalog? {
   }
 
   Saved { sites, extents: saved_extents } = try bytes.try_decode<Saved>(encoded)
-  positions = sites.sum(site => site.block_count())
-  if positions > max_blocks or block_count > max_blocks { return none }
-  if saved_extents.sum(extent => Int(extent.count)) != positions { return none }
+  positions = try count_positions(sites)
+  if block_count > max_blocks { return none }
+  if saved_extents.sum(extent => i128(extent.count)) != positions { return none }
 
   var map = List<Block>()
   map.reserve(positions)

@@ -27,6 +27,7 @@ pub const blocks_per_read = 64
 
 pub table Fault | message: Str {
   not_a_volume  | "it isn't a volume, or was never finished"
+  bad_header    | "its header is damaged"
   bad_catalog   | "its catalog is damaged"
   truncated     | "it has been cut short"
   too_large     | "a volume holds less than 16 TiB"
@@ -216,11 +217,12 @@ pub fn Volume.commit(edit self, map: [Block]) {
   claim before io.File.resize(_, size) { size >= old @header.catalog_at + old @header.catalog_size }
   claim never uses files except [io.File.write_at, io.File.resize, io.File.sync]
 
+  generation = Offset.of(@header.generation + 1) else fail Fault.bad_header
   @catalog.map = copy map
   encoded = @catalog.encode()
   header = Header {
     ..@header,
-    generation: @header.generation + 1,
+    generation,
     catalog_at: @header.place_for_catalog(encoded.size),
     catalog_size: encoded.size,
     catalog_checksum: crc.crc32c(0, encoded),
