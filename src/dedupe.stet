@@ -59,7 +59,11 @@ pub fn dedupe(image: Path, min_run: MinRun, allowance: Allowance, is_dry_run: Bo
       and not plan.is_settled(target.catalog.sites, target.catalog.map, surveyed.labels, min_run)
   }
 
-  // The report is of the map that's saved.
+  // The report is of the change from the volume's old map to the one that's saved.
+  claim before volume.Volume.commit(target, map) {
+    last report(was, _, reported, _) returned _ and was == target.catalog and reported.map == map
+  }
+
   claim if succeeds and not is_dry_run {
     last report(was, _, reported, _) returned shown
       and result == shown
