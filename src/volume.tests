@@ -71,11 +71,7 @@ fn try_to_save(map: [Block]) -> Bool {
   true
 }
 
-test "through any mishaps, the map is the last one that was saved, or one that was tried since" (
-  attempts: [Attempt; 4],
-  seed: u16,
-) {
-  create_sample()
+fn expect_nothing_lost(attempts: [Attempt], seed: Int) {
   Disk.garbles_torn_writes = true
   var allowed: List<List<Block>> = [[0, 1, 2, 3]]
   for n, attempt in attempts {
@@ -86,12 +82,36 @@ test "through any mishaps, the map is the last one that was saved, or one that w
     allowed.push(map)
 
     Disk.failing_changes = []
-    if attempt.mishap is :power_cut(_) { Disk.restart(Int(seed) + n) }
+    if attempt.mishap is :power_cut(_) { Disk.restart(seed + n) }
     expect allowed.has(open_to_read("v").catalog.map)
   }
 
   Disk.restart(seed)
   expect allowed.has(open_to_read("v").catalog.map)
+}
+
+test "through any mishaps, the map is the last one that was saved, or one that was tried since" (
+  attempts: [Attempt; 4],
+  seed: u16,
+) {
+  create_sample()
+  expect_nothing_lost(attempts, seed)
+}
+
+// The error hits the sync of the new header, or of its spare.
+test "a power cut is survived by the merge that follows a disk error" {
+  set_time_limit(120s)
+  create_sample()
+  failed = Attempt { map: [0, 1, 0, 1], mishap: :disk_error(each(6, 8)) }
+  cut = Attempt { map: [0, 0, 0, 0], mishap: :power_cut(each(0..12)) }
+  expect_nothing_lost([failed, cut], each(0..100))
+}
+
+test "a power cut is survived while a merge mends a damaged header" {
+  create_sample()
+  at = each(0, block_size)
+  Fs.files["v"][at + 9] ^= 1
+  expect_nothing_lost([Attempt { map: [0, 0, 0, 0], mishap: :power_cut(each(0..6)) }], each(0..30))
 }
 
 test "damage to either header loses nothing, and the next merge mends it" {
