@@ -13,6 +13,17 @@ SPEC.md is a short brief. Each of these was decided without the owner.
 - **Which of two files with identical copies is "first"?** Here each is placed by its kept copy. But
   a second merge would place it by its first copy, and must change nothing. So when the one order
   has no more to share, a merge goes on in the other.
+- **Must every worthwhile run be shared?** SPEC.md only says when one may be. Here these are missed,
+  and finding them would take a slower search:
+  - A run that lies inside a longer match with another file, if that match isn't worth sharing.
+  - A run that would only pay if the preferred file were the one to be repointed.
+  - A run whose blocks two different files already share, since neither frees them alone. So a
+    merge at 8 and then at 4 can free less than one at 4.
+- **Does a file's last, partial block count toward the minimum?** Here it does, so a match of 28 KiB
+  and one byte at the end of two files meets a minimum of 8. It does free eight blocks.
+- **What if the report can't be printed?** Here the merge is saved first, so it stands, and the
+  command exits with 1. The savings by site can't be had again. Printing first could instead report
+  a saving that's never made.
 
 ## Rules that must always hold
 1. Every file reads the same after a merge as it did before.
@@ -38,18 +49,19 @@ SPEC.md is a short brief. Each of these was decided without the owner.
   that frees exactly half the minimum for each added extent is shared.
 - The report counts a file as whole only if this merge points it at an identical file whose blocks
   it didn't already share from end to end. Every other file whose blocks change counts under runs.
-- Matches are made of whole, aligned blocks. A file's last block is padded with zeros, and counts.
+- Matches are made of whole, aligned blocks. A file's last block is padded with zeros.
 - A block is tried against the first 64 places where its bytes are kept, and so is each stretch of
   the minimum's length. So matches that are shorter than the minimum can't crowd out a run, but 64
   longer ones that weren't worth sharing can.
 - A merge never takes a free block, so a higher minimum later on doesn't undo earlier sharing.
-- Freed blocks keep their bytes, and the image file doesn't get smaller.
+- Freed blocks keep their bytes, and their room in the image file.
 - Blocks have no checksums, and the catalog has no spare copy. The header has one, so damage to
   either is passed over, and mended by the next merge.
 - A volume from an earlier release has no spare header until it's next merged, even if that shares
   nothing. Until then, losing the newer header makes it read as it did before its last merge.
+- A merge that was stopped while it saved may read as finished, and still be undone by a power cut,
+  until the next merge has made sure of it.
 - Commands on one volume wait for a merge, and a merge waits for them.
-- A merge is saved before its report is printed, so it stands even if the report is lost.
 - `pack` and `generate` never replace a file, and make a volume that only its owner can read. One
   that fails removes its file. One that's killed leaves a file that the other commands refuse.
 - `pack` keeps only the names and bytes of regular files inside a site's folder. It names links,

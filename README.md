@@ -50,12 +50,13 @@ These were measured on four cores. The larger volume didn't fit in the system's 
 
 | Volume | `--memory` | Passes | Time | Peak memory |
 |-|-|-:|-:|-:|
-| 300 sites, 3.8 GiB | 64M | 1 | 0.9 s | 58 MiB |
-| 300 sites, 3.8 GiB | 512K | 6 | 2.0 s | 53 MiB |
-| 2,000 sites, 25 GiB | 16M | 1 | 16 s | 293 MiB |
+| 300 sites, 3.8 GiB | 64M | 1 | 1.3 s | 64 MiB |
+| 300 sites, 3.8 GiB | 512K | 6 | 2.4 s | 61 MiB |
+| 2,000 sites, 25 GiB | 16M | 1 | 19 s | 342 MiB |
 
 The allowance limits the fingerprint table, which needs 16 bytes for each different block in a pass.
-The catalog, the block map and the plan come on top of it, at about 1% of the volume's size.
+The catalog, the block map and the plan come on top of it. They take about 1.5% of these volumes'
+size, and about 6% of one whose files each have a single block.
 
 ## What's proved
 
@@ -83,12 +84,14 @@ the merge, and leave the volume as it was.
   same labels, would change nothing, and a merge saves nothing when it starts from such a map. A
   real second merge scans again, and numbers its labels differently. That it finds the same equal
   blocks, and that their numbers don't matter, is only tested. So is that planning comes to an end.
-- **The saving.** The sites' savings add up to the rise in free blocks, and none is negative. Unless
-  it's a dry run, a merge that succeeds has saved the map that it reports on, or had nothing to
-  change. Which site gets each block, and the printing, are only tested.
+- **The saving.** The sites' savings add up to the rise in free blocks, and none is negative. A merge
+  that saves a map reports on the change from the old map to that one. Unless it's a dry run, one
+  that succeeds without saving reports no change. Which site gets each block, and the printing, are
+  only tested.
 - **Saving a map.** The catalog that's made for saving decodes to the same files, with the new map.
-  Saving it leaves the live header and catalog whole. Writing it to the image, syncing it and
-  finding it again are only tested.
+  Saving it leaves the live catalog whole, and the live header too until a new one has been synced.
+  Writing it to the image and finding it again are only tested, as is the mending of the headers
+  when a merge starts. Decoding a catalog never panics, whatever its bytes are.
 - **Runs.** A match is extended until it can't be made longer at either end, without leaving its
   files or overlapping itself.
 - **Memory.** A merge makes one table, with the allowance that was asked for. Its slots always fit in
@@ -98,14 +101,18 @@ the merge, and leave the volume as it was.
 ## What's only tested
 
 - That anything is shared. The scan finds every equal block at any allowance, even if fingerprints
-  collide, and identical files are always shared.
+  collide, and identical files are always shared. Short matches can't crowd out a run, but NOTES.md
+  lists ways in which a worthwhile run can still be missed.
+- That a file of many pieces is planned in a few rounds. No limit on a merge's time is proved.
 - Which copy is kept, and which runs are chosen. Generated volumes are checked against the rules and
   against a plain model.
 - Which repointed files the report counts as whole, and which under runs.
-- A kill, a power cut or a failing disk at each step of a merge, and commands that run at once.
-- That `pack` stores each file's bytes and never replaces a file, and that `cat` and `sums` read them
-  through the map.
-- A header reads back as it was saved, and a damaged header or catalog is refused.
+- A kill, a power cut or a failing disk at each step of a merge, and commands that run at once. A
+  power cut may garble the write that's in progress.
+- That `pack` stores each file's bytes, never replaces a file and keeps the volume private, and that
+  `cat` and `sums` read them through the map.
+- A header reads back as it was saved. Its spare stands in for a damaged one, and a damaged catalog
+  is refused.
 - The built program, on real files and on 100 sites (test/), and on 1,000 (slow/).
 
 ## The code
