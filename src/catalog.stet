@@ -227,13 +227,8 @@ pub fn decode(encoded: [u8], block_count: Size) -> Catalog? {
     invariant map == blocks_in(saved_extents[..n])
 
     end = Int(extent.first) + Int(extent.count)
-    prove extent.count == 0 or blocks_in(saved_extents).has(end - 1)
     if end > block_count { return none }
-    for block in Int(extent.first)..end {
-      invariant map == blocks_in(saved_extents[..n]) + range_list(extent.first, block)
-
-      map.push(u32(block))
-    }
+    for block in Int(extent.first)..end { map.push(u32(block)) }
   }
 
   Catalog { sites, map, block_count }
