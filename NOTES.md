@@ -1,29 +1,8 @@
 # Notes
 
 ## Open questions
-SPEC.md is a short brief. Each of these was decided without the owner.
-- **What is a simulated volume?** Here it's one image file of 4 KiB blocks, with a catalog that says
-  which blocks each file of each site uses. A block is free if no file uses it.
-- **Is a short file that matches part of a longer one a partial-file match?** Here it is. Only two
-  files with the same size and the same bytes are a whole-file match, which needs no minimum.
-- **What does the memory allowance cover?** Here it's the fingerprint table alone, as SPEC.md words
-  it. The catalog and the block map are in memory too, and grow with the volume.
-- **Which site recovers a block that several sites had shared?** Here it's the first by name, so
-  that each block is counted once. The site whose copy is kept recovers nothing for it.
-- **Which of two files with identical copies is "first"?** Here each is placed by its kept copy. But
-  a second merge would place it by its first copy, and must change nothing. So when the one order
-  has no more to share, a merge goes on in the other.
-- **Must every worthwhile run be shared?** SPEC.md only says when one may be. Here these are missed,
-  and finding them would take a slower search:
-  - A run that lies inside a longer match with another file, if that match isn't worth sharing.
-  - A run that would only pay if the preferred file were the one to be repointed.
-  - A run whose blocks two different files already share, since neither frees them alone. So a
-    merge at 8 and then at 4 can free less than one at 4.
-- **Does a file's last, partial block count toward the minimum?** Here it does, so a match of 28 KiB
-  and one byte at the end of two files meets a minimum of 8. It does free eight blocks.
-- **What if the report can't be printed?** Here the merge is saved first, so it stands, and the
-  command exits with 1. The savings by site can't be had again. Printing first could instead report
-  a saving that's never made.
+- **Should a dry run of `update` or `remove` say that it was one?** A merge's adds a line to its
+  report. The ticket asks for "the same report", so here these two add nothing.
 
 ## Rules that must always hold
 1. Every file reads the same after a merge as it did before.
@@ -38,32 +17,85 @@ SPEC.md is a short brief. Each of these was decided without the owner.
 8. In any merge, first or later, twice the rise in free blocks is at least the minimum times the
    rise in extents.
 9. A second merge with the same minimum changes nothing.
+10. After an update, each given site reads exactly as its folder did. Neither `update` nor `remove`
+    changes the bytes or the blocks of any other site, even where it shared them with a changed or
+    removed file.
+11. A crash, a power cut or a failure in `update` or `remove` leaves the volume as it was or with
+    the whole change made, even while it grows.
+12. In either, the rise in free blocks equals Freed, less Written, plus the rise in all blocks.
 
 ## Other rules
-- Of identical files, the copy in the fewest extents is kept, and then the first.
+### Volumes
+- A volume is one image file of 4 KiB blocks, with a catalog that says which blocks each file of
+  each site uses. A block is free if no file uses it. A volume never loses blocks.
+- Freed blocks keep their room in the image file, and their bytes until an update writes over them.
+  That includes a removed site's.
+- Blocks have no checksums, and the catalog has no spare copy. The header has one, so damage to
+  either is passed over, and mended by the next merge, update or removal.
+- A volume from an earlier release has no spare header until its next merge, update or removal, even
+  if that changes nothing. Until then, losing the newer header makes it read as it did before its
+  last merge.
+- A merge, an update or a removal that was stopped while it saved may read as finished, and still be
+  undone by a power cut, until the next one has made sure of it.
+- Commands on one volume wait for a merge, an update or a removal, and each of those waits for them.
+- A change is saved before its report is printed. If the report can't be printed, the change stands,
+  the command exits with 1, and the report can't be had again.
+- `pack` and `generate` never replace a file, and make a volume that only its owner can read. One
+  that fails removes its file. One that's killed leaves a file that the other commands refuse.
+- `pack` keeps only the names and bytes of regular files inside a site's folder. It names links,
+  special files and files outside any site on standard error, skips them and succeeds.
+- A volume holds less than 16 TiB, counting shared blocks once for each file that uses them.
+
+### Merging
+- Only two files with the same size and the same bytes are a whole-file match, which needs no
+  minimum. A short file that matches part of a longer one is a partial-file match.
+- Of identical files, the copy in the fewest extents is kept, then the one whose blocks the most
+  files already share from end to end, and then the first. Files share from end to end if they list
+  exactly the same blocks.
 - Of files that share a run, the one in the fewest extents is kept whole, then the one with the most
   identical copies, and then the first. A file can also share a run with an earlier part of itself.
+- A file with identical copies is placed in that order by its kept copy. But a second merge would
+  place it by its first copy, and must change nothing. So when the one order has no more to share, a
+  merge goes on in the other.
 - A run's extents count in every identical copy of its file, whether the copies were shared earlier
   or in this merge. What sharing those copies frees doesn't count toward the run. So a run of the
   minimum or more can be left alone if its file has copies, or if the kept copy is scattered. One
   that frees exactly half the minimum for each added extent is shared.
 - The report counts a file as whole only if this merge points it at an identical file whose blocks
   it didn't already share from end to end. Every other file whose blocks change counts under runs.
-- Matches are made of whole, aligned blocks. A file's last block is padded with zeros.
+- Matches are made of whole, aligned blocks. A file's last block is padded with zeros, and counts
+  toward the minimum. So a match of 28 KiB and one byte at the end of two files meets a minimum of 8.
+- A worthwhile run may be missed if:
+  - It lies inside a longer match with another file, and that match isn't worth sharing.
+  - It would only pay if the preferred file were the one to be repointed.
+  - Two different files already share its blocks, since neither frees them alone. So a merge at 8
+    and then at 4 can free less than one at 4.
 - A block is tried against the first 64 places where its bytes are kept, and so is each stretch of
   the minimum's length. So matches that are shorter than the minimum can't crowd out a run, but 64
   longer ones that weren't worth sharing can.
 - A merge never takes a free block, so a higher minimum later on doesn't undo earlier sharing.
-- Freed blocks keep their bytes, and their room in the image file.
-- Blocks have no checksums, and the catalog has no spare copy. The header has one, so damage to
-  either is passed over, and mended by the next merge.
-- A volume from an earlier release has no spare header until it's next merged, even if that shares
-  nothing. Until then, losing the newer header makes it read as it did before its last merge.
-- A merge that was stopped while it saved may read as finished, and still be undone by a power cut,
-  until the next merge has made sure of it.
-- Commands on one volume wait for a merge, and a merge waits for them.
-- `pack` and `generate` never replace a file, and make a volume that only its owner can read. One
-  that fails removes its file. One that's killed leaves a file that the other commands refuse.
-- `pack` keeps only the names and bytes of regular files inside a site's folder. It names links,
-  special files and files outside any site on standard error, skips them and succeeds.
-- A volume holds less than 16 TiB.
+- The memory allowance covers the fingerprint table alone. The catalog and the block map are in
+  memory too, and grow with the volume.
+- A block that several sites had shared is recovered once, by the first of them by name. The site
+  whose copy is kept recovers nothing for it.
+
+### Updating and removing
+- `update` reads its folder as `pack` does. It also skips the volume itself, under any name, and
+  names it on standard error. Each folder adds a site or replaces all of its files, even if it's
+  empty. Sites, and the files of an updated site, are in `pack`'s order.
+- A file with the same path and bytes as before is *kept*, with exactly its old blocks. Bytes decide,
+  never dates or fingerprints. Every other file is *added* or *changed*, and is written in full,
+  sharing nothing until the next merge. A file that the folder lacks is *removed*.
+- Files are written in `list`'s order, each in one extent, at the start of the lowest-numbered stretch
+  of free blocks that still holds it. If none does, it starts just after the highest block that's in
+  use or newly written, and the volume grows by just what it needs. An empty file takes no block.
+- Blocks that an update frees count as in use until it ends.
+- `remove` can remove the last site. A name that's given twice counts once. If any name isn't on the
+  volume, it names each of those, exits with 1 and removes nothing. With no name it exits with 2.
+- The report has a row for each site that was given, in order of name. A freed block counts for the
+  first site by name that used it. A dry run prints the same report, and changes nothing.
+- If a file can't be read, or changes while it's read, or the disk fills, or the volume would reach
+  16 TiB, the command exits with 1 and the volume reads as before. A file that has to be written is
+  being read from when it's first opened until it has been copied. A change is seen by its size, its
+  date or its being replaced.
+- An update reads no other site's files, and holds no file whole in memory.
