@@ -293,11 +293,42 @@ test "a run is shared exactly when it pays for the extents of every copy" {
   }
 }
 
+// Returns the volume after an update has written some of its files afresh, each in one extent.
+fn with_newcomers(given: Example, seed: Int) -> Example {
+  var rng = random.new(seed), next = given
+  given.catalog.each_file((_, _, span) => {
+    if not rng.chance(0.3) { return }
+    for at in span.start..span.end {
+      next.catalog.map[at] = Block(next.labels.size)
+      next.labels.push(given.labels[given.catalog.map[at]])
+    }
+  })
+
+  next.catalog.block_count = next.labels.size
+  next.after(next.catalog.map)
+}
+
+test "a merge keeps the rules when newcomers have joined the shared copies" (
+  seed: u32,
+  minimums: [SmallRun; 3],
+) {
+  var given = if each(false, true) { much_copied(seed) } else { tied(seed) }
+  for round, min_run in minimums {
+    map = checked_map(given, min_run)
+    expect_rules(given, map, min_run)
+    expect_extents_paid_for(given.catalog, given.catalog.map, map, min_run)
+    given = given.after(map)
+    expect_nothing_to_share(given, min_run)
+    given = with_newcomers(given, seed + round)
+  }
+}
+
 test "a changed file counts once, and as whole only if it newly shares the kept copy" (
   seed: u32,
   minimums: [SmallRun; 3],
 ) {
   var given = much_copied(seed)
+  has_newcomers = each(false, true)
   for min_run in minimums {
     planned = plan(given.catalog, given.labels, min_run)
     before = layouts(given.catalog, given.catalog.map)
@@ -306,12 +337,16 @@ test "a changed file counts once, and as whole only if it newly shares the kept 
     for file, blocks in after {
       if blocks == before[file] { continue }
       twins = List.filled_by(after.size, at => at).filter(at => after[at] == blocks)
-      kept = twins.min_by(twin => count_extents(before[twin])) else panic("it's its own twin")
+      kept = twins.min_by(twin => {
+        (count_extents(before[twin]), -before.count(other => other == before[twin]))
+      }) else panic("it's its own twin")
+
       if before[file] == before[kept] { partial_files += 1 } else { whole_files += 1 }
     }
 
     expect (planned.whole_files, planned.partial_files) == (whole_files, partial_files)
     given = given.after(planned.map)
+    if has_newcomers { given = with_newcomers(given, seed + min_run) }
   }
 }
 

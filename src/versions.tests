@@ -19,6 +19,32 @@ test "the copy in the fewest extents is kept" {
   expect shared(example(["a b c", "ab c", "abc", "abc"])).all(blocks => blocks == [9, 10, 11])
 }
 
+test "of copies in equally few extents, the most shared is kept, and then the first" {
+  var given = example(List.filled(6, "ab"))
+  given.catalog.map = [0, 1, 2, 3, 2, 3, 4, 5, 4, 5, 4, 5]
+  expect shared(given).all(blocks => blocks == [4, 5])
+  given.catalog.map = [0, 1, 4, 5, 2, 3, 2, 3, 4, 5, 6, 7]
+  expect shared(given).all(blocks => blocks == [4, 5])
+}
+
+test "fewer extents count for more than sharers do" {
+  var given = example(["a b", "a b", "ab"])
+  given.catalog.map = [0, 2, 0, 2, 6, 7]
+  expect shared(given).all(blocks => blocks == [6, 7])
+}
+
+test "only a file with exactly the same blocks is a sharer" {
+  var given = example(["ab", "ab", "abc", "a"])
+  given.catalog.map = [0, 1, 2, 3, 2, 3, 6, 2]
+  expect shared(given) == [[0, 1], [0, 1], [2, 3, 6], [2]]
+
+  // The third file lacks the second's trailing zero, but has its block.
+  given = example(["a", "a", "a"])
+  given.catalog.sites[2].files[0].size -= 1
+  given.catalog.map = [0, 1, 1]
+  expect shared(given) == [[1], [1], [1]]
+}
+
 test "a prefix, or the same blocks in another order, is another version" {
   expect shared(example(["ab", "abc", "ba"])) == [[0, 1], [2, 3, 4], [5, 6]]
 }
