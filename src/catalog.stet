@@ -18,6 +18,9 @@ pub data File { path: Text, size: FileSize }
 pub data Site { name: Text, files: List<File> }
 pub data Catalog { sites: List<Site>, map: List<Block>, block_count: Size }
 
+// A site, and its part of the map.
+pub data StoredSite { site: Site, blocks: List<Block> }
+
 // The positions of one file.
 pub data Span { start: Size, end: Size } where start <= end
 
@@ -43,6 +46,24 @@ pub fn Catalog.each_file<E>(self, visit: fn(Site, File, Span) fails E) fails E {
       start = end
     }
   }
+}
+
+pub fn Catalog.split(self) -> List<StoredSite> {
+  var stored = List<StoredSite>(), start = 0
+  for site in @sites {
+    end = start + site.block_count()
+    stored.push(StoredSite { site, blocks: copy @map[start..end] })
+    start = end
+  }
+
+  stored
+}
+
+// Returns none if there are more blocks or positions than a volume can number.
+pub fn join(stored: [StoredSite], block_count: Size) -> Catalog? {
+  map = stored.flat_map(each => each.blocks)
+  if map.size > max_blocks or block_count > max_blocks { return none }
+  Catalog { sites: stored.map(each => each.site), map, block_count }
 }
 
 // Every site's files, in order, without their names.

@@ -164,6 +164,6 @@ fn row(name: Str, blocks: Size, freed: Int) -> List<Text> {
   [name, blocks.with_commas(), freed.with_commas(), printf.format_size(freed * block_size, :binary)]
 }
 
-fn change_text(before: Size, after: Size) -> Text {
+pub fn change_text(before: Size, after: Size) -> Text {
   "{before.with_commas()} -> {after.with_commas()}"
 }

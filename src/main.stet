@@ -9,27 +9,41 @@ import ./inspect
 import ./matches { MinRun }
 import ./pack
 import ./sample
+import ./update
 import ./volume
 
-// No other command changes a volume, so the rules that a merge keeps hold of the whole program.
-claim never uses files except [files.read, io.File.lock, volume.create, dedupe.dedupe]
+// No other command changes a volume, so the rules that these keep hold of the whole program.
+claim never uses files except [
+  files.read,
+  io.File.lock,
+  volume.create,
+  dedupe.dedupe,
+  update.remove,
+]
 
 // Finds repeated runs of blocks in a simulated hosting volume, and shares them.
 type Command =
   | dedupe(volume: cli.File, Dedupe)  // share repeated runs, and report what each site recovers
   // make a volume from a folder with a folder for each site
   | pack(volume: cli.File, sites: cli.File)
-  | generate(volume: cli.File, Generate)  // make a volume of made-up sites
-  | status(volume: cli.File)              // count the used and free blocks
-  | list(volume: cli.File)                // list each file's size and blocks
-  | sums(volume: cli.File)                // print each file's SHA-256
-  | cat(volume: cli.File, file: Text)     // print a file, named as SITE/PATH
+  | remove(volume: cli.File, site: SiteNames, Update)  // remove sites
+  | generate(volume: cli.File, Generate)               // make a volume of made-up sites
+  | status(volume: cli.File)                           // count the used and free blocks
+  | list(volume: cli.File)                             // list each file's size and blocks
+  | sums(volume: cli.File)                             // print each file's SHA-256
+  | cat(volume: cli.File, file: Text)                  // print a file, named as SITE/PATH
 
 data Dedupe {
   min_run: MinRun = 8,  // the shortest partial-file match to share, in 4 KiB blocks
   memory: Memory = Memory { bytes: 64 << 20 },  // the most that the fingerprint table may take
   dry_run: Bool,  // report, but change nothing
 }
+
+data Update {
+  dry_run: Bool,  // report, but change nothing
+}
+
+type SiteNames = List<Text> where it.size > 0
 
 // A size such as 4096, 512K or 64M.
 type Memory { bytes: Allowance }
@@ -69,6 +83,8 @@ fn run(command: Command) {
       dedupe.dedupe(image.path(), options.min_run, options.memory.bytes, options.dry_run)
     )
     :pack(image, sites) => pack.pack(sites.path(), image.path())
+    :remove(image, names, options) =>
+      io.write_stdout(update.remove(image.path(), names, options.dry_run))
     :generate(image, options) => sample.generate(image.path(), options.sites, options.seed)
     :status(image) => io.write_stdout(inspect.status(volume.open_to_read(image.path()).catalog))
     :list(image) => inspect.print_files(volume.open_to_read(image.path()).catalog)
@@ -84,6 +100,7 @@ fn main() -> u8 {
       io.Error(failure) => "{failure}"
       volume.Fault(fault) => "the volume can't be used: {fault.message}"
       inspect.NoSuchFile(missing) => "the volume has no file {missing.name}"
+      update.NoSuchSites(missing) => "the volume has no site {missing.names.join(" or ")}"
     }
 
     return io.report(1, "runmerge: {system.unquoted_line(message)}")

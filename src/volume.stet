@@ -50,6 +50,19 @@ fn Header.offset(self) -> Offset { @generation % 2 * block_size }
 
 fn Header.spare_offset(self) -> Offset { block_size - @offset() }
 
+// The next generation's header, for a catalog with these bytes.
+fn Header.successor(self, block_count: u32, catalog_at: Offset, encoded: [u8]) -> Header {
+  require catalog_at >= offset_of(block_count)
+
+  Header {
+    generation: Offset.of(@generation + 1) else fail Fault.bad_header,
+    block_count,
+    catalog_at,
+    catalog_size: encoded.size,
+    catalog_checksum: crc.crc32c(0, encoded),
+  }
+}
+
 fn Header.encode(self) -> List<u8> {
   var encoded = copy magic.bytes
   encoded.put_le64(u64(@generation))
@@ -217,21 +230,26 @@ pub fn Volume.commit(edit self, map: [Block]) {
   claim before io.File.resize(_, size) { size >= old @header.catalog_at + old @header.catalog_size }
   claim never uses files except [io.File.write_at, io.File.resize, io.File.sync]
 
-  generation = Offset.of(@header.generation + 1) else fail Fault.bad_header
   @catalog.map = copy map
   encoded = @catalog.encode()
-  header = Header {
-    ..@header,
-    generation,
-    catalog_at: @header.place_for_catalog(encoded.size),
-    catalog_size: encoded.size,
-    catalog_checksum: crc.crc32c(0, encoded),
-  }
-
-  // Space that was added before a failed sync can stay unsaved even if it's written again.
-  @image.resize(@header.catalog_at + @header.catalog_size)
+  header = @header.successor(@header.block_count, @header.place_for_catalog(encoded.size), encoded)
+  cut_off_leftovers(@image, @header)
   publish(@image, header, encoded)
   @header = header
+}
+
+// Replaces the whole catalog, durably.
+pub fn Volume.replace(edit self, take next: Catalog) {
+  encoded = next.encode()
+  header = @header.successor(@header.block_count, @header.place_for_catalog(encoded.size), encoded)
+  cut_off_leftovers(@image, @header)
+  publish(@image, header, encoded)
+  (@header, @catalog) = (header, next)
+}
+
+// Space that was added before a failed sync can stay unsaved even if it's written again.
+fn cut_off_leftovers(image: io.File, live: Header) {
+  image.resize(live.catalog_at + live.catalog_size)
 }
 
 spec fn Header.is_clear_of(self, start: Int, end: Int) -> Bool {
