@@ -17,6 +17,9 @@ pub fn remove(image: Path, names: [Text], is_dry_run: Bool) -> Text {
 fn carry_out(edit opened: Volume, requests: [Request], is_dry_run: Bool) -> Text {
   next = revision.revised(opened.catalog, requests)
   text = revision.report(opened.catalog, next, requests)
-  if not is_dry_run and next != opened.catalog { opened.replace(next) }
+  if not is_dry_run and next != opened.catalog {
+    opened.replace(next, _ => {})
+  }
+
   text
 }

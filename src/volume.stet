@@ -10,6 +10,9 @@
 // and then puts a new header over the spare, so it takes effect all at once. Last, it makes a new
 // spare. It never writes to a block.
 //
+// An update does the same, after it has written its files to free blocks. If the volume grows over
+// the live catalog, a copy of that is first made live further on.
+//
 // A power cut may garble whatever is being written, so a slot is only written while the other has a
 // header to fall back on.
 import crc
@@ -17,6 +20,7 @@ import file_changes
 import io
 import system
 import ./catalog { Block, Catalog, block_size, max_blocks }
+import ./space
 
 const magic = "RUNMRG01"
 const header_size = 44
@@ -45,6 +49,8 @@ data Header {
 } where catalog_at >= offset_of(block_count)
 
 fn offset_of(block: u32) -> Offset { first_block_at + Int(block) * block_size }
+
+fn Header.catalog_end(self) -> Int { @catalog_at + @catalog_size }
 
 fn Header.offset(self) -> Offset { @generation % 2 * block_size }
 
@@ -107,6 +113,11 @@ fn publish(image: io.File, header: Header, encoded_catalog: [u8]) {
   claim before save_header(_, _, _) { io.File.sync returned _ }
 
   image.write_at(header.catalog_at, encoded_catalog)
+  make_live(image, header)
+}
+
+// All that the header points to has been written, but perhaps not synced.
+fn make_live(image: io.File, header: Header) {
   image.sync()
   save_header(image, header, header.offset())
   save_header(image, header, header.spare_offset())
@@ -232,40 +243,101 @@ pub fn Volume.commit(edit self, map: [Block]) {
 
   @catalog.map = copy map
   encoded = @catalog.encode()
-  header = @header.successor(@header.block_count, @header.place_for_catalog(encoded.size), encoded)
+  catalog_at = @header.place_for_catalog(@header.block_count, encoded.size)
+  header = @header.successor(@header.block_count, catalog_at, encoded)
   cut_off_leftovers(@image, @header)
   publish(@image, header, encoded)
   @header = header
 }
 
-// Replaces the whole catalog, durably.
-pub fn Volume.replace(edit self, take next: Catalog) {
+// Bytes that can't be written until the live catalog is out of their way.
+data HeldWrite { at: Offset, bytes: List<u8> }
+
+// Replaces the whole catalog, durably. `fill` passes on the bytes of each block that `next` adds to
+// those in use, in pieces of whole blocks, each with the number of its first.
+//
+// The image gets all of its new blocks before any header changes. So a full disk can have that
+// back, and no header is ever saved beyond space whose sync might yet fail.
+pub fn Volume.replace<E>(
+  edit self,
+  take next: Catalog,
+  fill: fn(fn(Block, [u8]) fails io.Error) fails E | io.Error,
+) {
   encoded = next.encode()
-  header = @header.successor(@header.block_count, @header.place_for_catalog(encoded.size), encoded)
+  catalog_at = @header.place_for_catalog(u32(next.block_count), encoded.size)
+  is_used = space.usage(@catalog.map, next.block_count)
+  var held = List<HeldWrite>(), moved: Header? = none
   cut_off_leftovers(@image, @header)
-  publish(@image, header, encoded)
+  {
+    fill((first, bytes) => @write_free_blocks(first, bytes, is_used, edit held))
+    @image.write_at(catalog_at, encoded)
+    if not held.is_empty() { moved = @copy_catalog(catalog_at + encoded.size) }
+  } catch e {
+    cut_off_leftovers(@image, @header) catch _ {}  // The first failure is the one to report.
+    fail e
+  }
+
+  if moved is some(header) {
+    make_live(@image, header)
+    @header = header
+    for write in held { @image.write_at(write.at, write.bytes) }
+  }
+
+  header = @header.successor(u32(next.block_count), catalog_at, encoded)
+  make_live(@image, header)
   (@header, @catalog) = (header, next)
 }
 
-// Space that was added before a failed sync can stay unsaved even if it's written again.
-fn cut_off_leftovers(image: io.File, live: Header) {
-  image.resize(live.catalog_at + live.catalog_size)
+// Holds back the part that would land on the live catalog, which is never more than its size.
+fn Volume.write_free_blocks(
+  self,
+  first: Block,
+  bytes: [u8],
+  is_used: [Bool],
+  edit held: List<HeldWrite>,
+) {
+  require bytes.size % block_size == 0
+
+  if is_used[first..first + bytes.size / block_size].has(true) {
+    panic("the update would overwrite a block that's in use, so nothing was saved")
+  }
+
+  at = offset_of(first)
+  start = (@header.catalog_at - at).clamp(0, bytes.size)
+  end = (@header.catalog_end().round_up(block_size) - at).clamp(0, bytes.size)
+  if start > 0 { @image.write_at(at, bytes[..start]) }
+  if start < end {
+    held.push(HeldWrite { at: at + start, bytes: copy bytes[start..end] })
+  }
+
+  if end < bytes.size { @image.write_at(at + end, bytes[end..]) }
 }
+
+// Writes the live catalog again beyond this offset, and returns the header that would switch to it.
+fn Volume.copy_catalog(self, beyond: Int) -> Header {
+  encoded = @catalog.encode()
+  at = max(beyond, @header.catalog_end()).round_up(block_size)
+  @image.write_at(at, encoded)
+  @header.successor(@header.block_count, at, encoded)
+}
+
+// Space that was added before a failed sync can stay unsaved even if it's written again.
+fn cut_off_leftovers(image: io.File, live: Header) { image.resize(live.catalog_end()) }
 
 spec fn Header.is_clear_of(self, start: Int, end: Int) -> Bool {
   (end <= @offset() or start >= @offset() + block_size)
     and (end <= @catalog_at or start >= @catalog_at + @catalog_size)
 }
 
-// A new catalog goes before the live one if it fits there, and otherwise after it. It starts on a
-// block's edge, so that a torn write can't reach the live one.
-fn Header.place_for_catalog(self, size: Size) -> Offset {
-  claim result >= offset_of(@block_count)
+// A new catalog goes between its blocks and the live one if it fits there, and otherwise after
+// both. It starts on a block's edge, so that a torn write can't reach the live one.
+fn Header.place_for_catalog(self, block_count: u32, size: Size) -> Offset {
+  claim result >= offset_of(block_count)
   claim result + size <= @catalog_at or result >= @catalog_at + @catalog_size
 
-  blocks_end = offset_of(@block_count)
+  blocks_end = offset_of(block_count)
   if blocks_end + size <= @catalog_at { return blocks_end }
-  (@catalog_at + @catalog_size).round_up(block_size)
+  max(blocks_end, @catalog_end()).round_up(block_size)
 }
 
 // Whether every read of the image so far has agreed with `contents`. No proof can know that the

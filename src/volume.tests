@@ -1,5 +1,6 @@
 import file_details
 import system { FakeDisk }
+import ./allocator { Allocator }
 
 with Fs, Disk, FileInfo, FileControl = FakeDisk.new()
 
@@ -158,4 +159,106 @@ test "whatever a header says, a merge either refuses the volume or saves its map
   for at in [0, block_size] { Fs.files["v"][at..at + header_size].copy_from(forged) }
   is_saved = try_to_save([0, 0, 0, 0]) catch Fault(_) { return }
   expect is_saved and open_to_read("v").catalog.map == [0, 0, 0, 0]
+}
+
+type FileBlocks = Int where 0 <= it <= 9
+type NameBlocks = Int where 0 <= it <= 2
+type LongerCount = Int where 0 <= it < 24
+
+// Gives the sample's file new bytes. A long name makes the catalog take several blocks.
+data Rewrite { blocks: FileBlocks, name_blocks: NameBlocks = 0, letter: u8 = 1 }
+
+// No two of the blocks are alike.
+fn Rewrite.bytes(self) -> List<u8> {
+  List.filled_by(@blocks, n => List.filled(block_size, @letter +% u8(n))).flatten()
+}
+
+fn rewrite(how: Rewrite) {
+  var opened = open_to_edit("v")
+  var room = Allocator.new(opened.catalog.map, opened.catalog.block_count)
+  first = if how.blocks > 0 { room.place(how.blocks)?.first else panic("it's small") } else { 0 }
+  path = "f".repeat(how.name_blocks * block_size + 1)
+  file = catalog.File { path, size: how.blocks * block_size }
+  next = Catalog {
+    sites: [catalog.Site { name: "a.ie", files: [file] }],
+    map: List.filled_by(how.blocks, n => Block(first + n)),
+    block_count: room.block_count,
+  }
+
+  opened.replace(next, write => write(first, how.bytes()))
+}
+
+fn stored_bytes() -> List<u8> {
+  opened = open_to_read("v")
+  opened.read_blocks(opened.catalog.map)
+}
+
+test "a volume grows over its catalog, and reuses its free blocks" {
+  create_sample()
+  for (blocks, block_count) in [(1, 5), (6, 11), (5, 11), (9, 14), (0, 14)] {
+    how = Rewrite { blocks, name_blocks: each(0..=2) }
+    rewrite(how)
+    expect stored_bytes() == how.bytes() and open_to_read("v").catalog.block_count == block_count
+  }
+}
+
+// This disk counts its room in bytes, so the rest of the old catalog's last block needs some too.
+// That's only written once the catalog has moved, and then the image keeps the space.
+test "a full disk leaves the volume as it was, and gets back what its growth took" {
+  create_sample()
+  was = copy Fs.files["v"]
+  room = each(0..=40) * 1024
+  Fs.free_bytes = room
+  how = Rewrite { blocks: 6, name_blocks: 2 }
+  rewrite(how) catch io.Error(e) {
+    expect e.reason is :full and room <= 32 * 1024
+    expect open_to_read("v").catalog.map == [0, 1, 2, 3]
+    expect (Fs.files["v"] == was and Fs.free_bytes == room) == (room <= 28 * 1024)
+    return
+  }
+
+  expect stored_bytes() == how.bytes()
+}
+
+// As a Mishap, but an update makes more changes than a merge does.
+type Setback = nothing | power_cut(LongerCount) | disk_error(LongerCount)
+
+fn expect_no_bytes_lost(attempts: [(Rewrite, Setback)], seed: Int) {
+  Disk.garbles_torn_writes = true
+  var allowed: List<List<u8>> = [stored_bytes()]
+  for n, (how, setback) in attempts {
+    if setback is :power_cut(changes) { Disk.power_loss_after = changes }
+    if setback is :disk_error(changes) { Disk.failing_changes = [changes] }
+    {
+      rewrite(how)
+      allowed.clear()
+    } catch io.Error(_) {
+      expect setback is not :nothing
+    }
+
+    allowed.push(how.bytes())
+    Disk.failing_changes = []
+    if setback is :power_cut(_) { Disk.restart(seed + n) }
+    expect allowed.has(stored_bytes())
+  }
+
+  Disk.restart(seed)
+  expect allowed.has(stored_bytes())
+}
+
+test "through any setbacks, a file has the last bytes that were saved, or some tried since" (
+  attempts: [(Rewrite, Setback); 4],
+  seed: u16,
+) {
+  create_sample()
+  expect_no_bytes_lost(attempts, seed)
+}
+
+// New space whose sync failed stays unsaved even if it's written again, unless it's cut off first.
+test "what's saved after a disk error in a growing volume survives a power cut" {
+  set_time_limit(120s)
+  create_sample()
+  failed = (Rewrite { blocks: 8, letter: 20 }, Setback.disk_error(each(0..24)))
+  then = each(Setback.nothing, Setback.power_cut(each(0..24)))
+  expect_no_bytes_lost([failed, (Rewrite { blocks: each(0, 8) }, then)], each(0..3))
 }
