@@ -36,8 +36,7 @@ pub fn Allocator.new(map: [Block], block_count: Size) -> Allocator {
 // Hands out the start of the first stretch that's long enough, or else the blocks from the top.
 // Returns none if the volume would reach 16 TiB.
 pub fn Allocator.place(edit self, count: Size) -> Extent? {
-  require count > 0
-
+  if count == 0 { return Extent { first: 0, count: 0 } }
   if @longest[1] >= count {
     return Extent { first: Block(@cut_stretch(count)), count: u32(count) }
   }

@@ -18,6 +18,7 @@ claim never uses files except [
   io.File.lock,
   volume.create,
   dedupe.dedupe,
+  update.update,
   update.remove,
 ]
 
@@ -26,6 +27,8 @@ type Command =
   | dedupe(volume: cli.File, Dedupe)  // share repeated runs, and report what each site recovers
   // make a volume from a folder with a folder for each site
   | pack(volume: cli.File, sites: cli.File)
+  // add or replace a site for each folder in a folder
+  | update(volume: cli.File, sites: cli.File, Update)
   | remove(volume: cli.File, site: SiteNames, Update)  // remove sites
   | generate(volume: cli.File, Generate)               // make a volume of made-up sites
   | status(volume: cli.File)                           // count the used and free blocks
@@ -83,6 +86,8 @@ fn run(command: Command) {
       dedupe.dedupe(image.path(), options.min_run, options.memory.bytes, options.dry_run)
     )
     :pack(image, sites) => pack.pack(sites.path(), image.path())
+    :update(image, sites, options) =>
+      io.write_stdout(update.update(image.path(), sites.path(), options.dry_run))
     :remove(image, names, options) =>
       io.write_stdout(update.remove(image.path(), names, options.dry_run))
     :generate(image, options) => sample.generate(image.path(), options.sites, options.seed)

@@ -422,3 +422,107 @@ test "whatever fails, the sites are all there or all removed" with scenarios {
   set_time_limit(120s)
   with_merged_sites(() => check_all_or_nothing("remove v a.ie c.ie", reads: ["list v", "sums v"]))
 }
+
+fn write_files(folder: Str, files: [(Str, Text)]) {
+  for (name, contents) in files { write_file("{folder}/{name}", contents) }
+}
+
+test "sites join, change and leave, and a newcomer doesn't displace a shared copy" with scenarios {
+  (core, logo) = (blocks("abc") + "d".repeat(1000), blocks("lm"))
+  packed: List<(Str, Text)> = [
+    ("b.ie/conf", "user=bee\n"),
+    ("b.ie/core", core),
+    ("c.ie/conf", "user=sea\n"),
+    ("c.ie/core", core),
+    ("c.ie/logo", logo),
+    ("d.ie/core", core),
+    ("d.ie/logo", logo),
+    ("d.ie/old", "gone soon\n"),
+    ("e.ie/logo", logo),
+  ]
+
+  given: List<(Str, Text)> = [
+    ("a.ie/core", core),
+    ("a.ie/empty", ""),
+    ("a.ie/video", blocks("tuvwxy") + "z"),
+    ("b.ie/conf", "user=BEE\n"),
+    ("b.ie/core", blocks("abc") + "d".repeat(999) + "D"),
+    ("d.ie/core", core),
+    ("d.ie/page", blocks("p") + "q"),
+  ]
+
+  with_volume(packed, () => {
+    write_files("new", given)
+    expect run_command("dedupe v").stdout.contains("Free blocks:  0 -> 12\nExtents:      9 -> 9\n")
+    report = """
+      Site   Added  Changed  Removed  Kept  Written  Freed
+      a.ie       3        0        0     0       11      0
+      b.ie       0        2        0     0        5      1
+      d.ie       1        0        2     1        2      1
+      Total      4        2        2     1       18      2
+
+      Free blocks:  12 -> 3
+      Extents:      9 -> 10
+      All blocks:   21 -> 28
+
+      """
+    merged = read_file_bytes("v")
+    expect run_command("update v new --dry-run") == CommandResult { stdout: report }
+    expect read_file_bytes("v") == merged
+    expect run_command("update v new") == CommandResult { stdout: report }
+    expect run_command("dedupe v --memory 600").stdout == """
+      Site   Blocks  Freed  Recovered
+      a.ie       11      4   16.0 KiB
+      b.ie        5      0        0 B
+      c.ie        7      0        0 B
+      d.ie        6      0        0 B
+      e.ie        2      0        0 B
+      Total      31      4   16.0 KiB
+
+      Free blocks:  3 -> 7
+      Extents:      10 -> 10
+      Repointed:    1 whole file, and runs in 0 more
+      Scanned:      1 pass, with a table of 600 B
+
+      """
+    expect run_command("remove v b.ie nowhere.ie") == failure("the volume has no site nowhere.ie")
+    expect run_command("remove v e.ie c.ie e.ie").stdout == """
+      Site   Added  Changed  Removed  Kept  Written  Freed
+      c.ie       0        0        3     0        0      3
+      e.ie       0        0        1     0        0      0
+      Total      0        0        4     0        0      3
+
+      Free blocks:  7 -> 10
+      Extents:      10 -> 6
+      All blocks:   28 -> 28
+
+      """
+    expect run_command("list v").stdout == """
+      a.ie/core\t13288\t1-4
+      a.ie/empty\t0\t
+      a.ie/video\t24577\t19-25
+      b.ie/conf\t9\t12
+      b.ie/core\t13288\t13-16
+      d.ie/core\t13288\t1-4
+      d.ie/page\t4097\t26-27
+
+      """
+    expect_contents(given)
+  })
+}
+
+test "an update skips what pack does, and the volume itself" with scenarios {
+  with_volume([("a.ie/f", "one")], () => {
+    expect run_command("pack sites/a.ie/w sites") == CommandResult {}
+    write_file("sites/loose", "two")
+    packed = read_file_bytes("sites/a.ie/w")
+    done = run_command("update sites/a.ie/w sites")
+    expect done.stdout.contains("a.ie       0        0        0     1        0      0\n")
+    expect done.stderr == """
+      runmerge: skipped a.ie/w: it's the volume itself
+      runmerge: skipped loose: it isn't in a site's folder
+
+      """
+    expect read_file_bytes("sites/a.ie/w") == packed
+  })
+}

@@ -9,7 +9,7 @@ pub fn pack(top: Path, image: Path) {
   folder = io.Folder.open_to_read(top)
 
   // This is listed first, so that an image inside the folder isn't packed into itself.
-  listed = list_sites(folder)
+  listed = list_sites(folder, none)
   volume.create(image, add => {
     var sites = List<Site>(), block_count = 0
     for name, paths in listed {
@@ -29,12 +29,14 @@ pub fn pack(top: Path, image: Path) {
 }
 
 // Returns the paths of each site's files, with the sites in order of name.
-fn list_sites(folder: io.Folder) -> Map<Text, List<Text>> {
+pub fn list_sites(folder: io.Folder, image: io.Stat?) -> Map<Text, List<Text>> {
   var sites = Map<Text, List<Text>>()
   for entry in folder.walk(enter: _ => true) {
     match (entry.stat.kind, entry.name.cut('/')) {
       (:folder, (site, none)) => _ = sites.get_or_insert(site, [])
       (:folder, _) => {}
+      (:file, _) if image is some(own) and entry.stat.is_same_file(own) =>
+        warn_skipped(entry.name, "it's the volume itself")
       (:file, (site, some(path))) => sites.get_or_insert(site, []).push(path)
       (:file, _) => warn_skipped(entry.name, "it isn't in a site's folder")
       else => warn_skipped(entry.name, "it isn't a regular file")

@@ -1,12 +1,17 @@
 // Works out the catalog and the report for a change to some sites. This reads and writes nothing.
 import unicode
-import ./catalog { Catalog, extent_count, lay_out }
+import ./catalog { Block, Catalog, Extent, File, Site, Span, StoredSite, extent_count, lay_out }
 import ./dedupe { change_text }
 import ./space
 import ./volume
 
-// A site that was given, and is to be removed.
-pub data Request { name: Text }
+// A kept file has these positions in the old map. The others are written to these blocks.
+pub type Fate = kept(Span) | added(Extent) | changed(Extent)
+
+pub data Incoming { file: File, fate: Fate }
+
+// A site that was given, with all the files that it's to have, or none if it's to be removed.
+pub data Request { name: Text, files: List<Incoming>? }
 
 // The first four count files, and the last two count blocks.
 data Row {
@@ -19,11 +24,30 @@ data Row {
   freed: Int = 0,
 }
 
-pub fn revised(before: Catalog, requests: [Request]) -> Catalog {
+pub fn revised(before: Catalog, requests: [Request], block_count: Size) -> Catalog {
   given = Set.of(requests.map(request => request.name))
   var sites = before.split()
   sites.retain(stored => not given.has(stored.site.name))
-  catalog.join(sites, before.block_count) else fail volume.Fault.too_large
+  for request in requests {
+    if request.files is some(files) { sites.push(store(request.name, files, before.map)) }
+  }
+
+  sites.sort_by(stored => stored.site.name[..])
+  catalog.join(sites, block_count) else fail volume.Fault.too_large
+}
+
+fn store(name: Str, files: [Incoming], old_map: [Block]) -> StoredSite {
+  var blocks = List<Block>()
+  for incoming in files {
+    match incoming.fate {
+      :kept(span) => blocks.extend(span.of(old_map))
+      :added(extent) | :changed(extent) => for n in 0..extent.count {
+        blocks.push(extent.first + n)
+      }
+    }
+  }
+
+  StoredSite { site: Site { name, files: files.map(incoming => incoming.file) }, blocks }
 }
 
 // The rows are in the order of the requests.
@@ -62,13 +86,27 @@ fn tally(before: Catalog, after: Catalog, requests: [Request]) -> List<Row> {
 
   requests.map(request => {
     var row = Row { name: request.name }
+    if request.files is some(files) {
+      for incoming in files { row.count(incoming) }
+    }
+
     if numbers.get(request.name) is some(number) {
-      row.removed = before.sites[number].files.size
+      row.removed = before.sites[number].files.size - row.changed - row.kept
       row.freed = freed[number]
     }
 
     row
   })
+}
+
+fn Row.count(edit self, incoming: Incoming) {
+  match incoming.fate {
+    :kept(_) => @kept += 1
+    :added(_) => @added += 1
+    :changed(_) => @changed += 1
+  }
+
+  if incoming.fate is not :kept(_) { @written += incoming.file.block_count() }
 }
 
 fn add_up(rows: [Row]) -> Row {

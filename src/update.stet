@@ -1,8 +1,51 @@
 // The commands that change which sites a volume holds.
-import ./revision { Request }
-import ./volume { Volume }
+import io
+import ./allocator { Allocator }
+import ./catalog { Block, Extent, File, FileSize, PlacedFile, block_size }
+import ./pack
+import ./revision { Fate, Incoming, Request }
+import ./volume { Volume, blocks_per_read }
 
 pub data NoSuchSites { names: List<Text> }
+
+// A file that has to be written. It's named as SITE/PATH, and `seen` is how it was when it was
+// given its blocks.
+data Pending { name: Text, seen: io.Stat, extent: Extent }
+
+// Each folder in `top` adds or replaces a site. Returns the report.
+pub fn update(image: Path, top: Path, is_dry_run: Bool) -> Text {
+  var opened = if is_dry_run { volume.open_to_read(image) } else { volume.open_to_edit(image) }
+  folder = io.Folder.open_to_read(top)
+  var room = Allocator.new(opened.catalog.map, opened.catalog.block_count)
+  var requests = List<Request>(), pending = List<Pending>()
+  listed = pack.list_sites(folder, opened.stat())
+  stored = stored_files(opened.catalog, listed)
+  for site, paths in listed {
+    var files = List<Incoming>()
+    for path in paths {
+      name = "{site}/{path}"
+      source = folder.open(name)
+      seen = source.stat()
+      file = File { path, size: FileSize.of(seen.size) else fail volume.Fault.too_large }
+      was = stored.get(name)
+      if was is some(placed) and has_same_bytes(opened, placed, source, seen) {
+        files.push(Incoming { file, fate: :kept(placed.span) })
+        continue
+      }
+
+      extent = room.place(file.block_count()) else fail volume.Fault.too_large
+      fate: Fate = if was is none { :added(extent) } else { :changed(extent) }
+      files.push(Incoming { file, fate })
+      pending.push(Pending { name, seen, extent })
+    }
+
+    requests.push(Request { name: site, files })
+  }
+
+  carry_out(edit opened, requests, room.block_count, is_dry_run, write => {
+    for file in pending { file.copy_from(folder, write) }
+  })
+}
 
 // Returns the report.
 pub fn remove(image: Path, names: [Text], is_dry_run: Bool) -> Text {
@@ -11,15 +54,67 @@ pub fn remove(image: Path, names: [Text], is_dry_run: Bool) -> Text {
   present = Set.of(opened.catalog.sites.map(site => site.name))
   missing = given.filter(name => not present.has(name))
   if not missing.is_empty() { fail NoSuchSites { names: missing } }
-  carry_out(edit opened, given.map(name => Request { name }), is_dry_run)
+  requests = given.map(name => Request { name, files: none })
+  carry_out(edit opened, requests, opened.catalog.block_count, is_dry_run, _ => {})
 }
 
-fn carry_out(edit opened: Volume, requests: [Request], is_dry_run: Bool) -> Text {
-  next = revision.revised(opened.catalog, requests)
+fn carry_out(
+  edit opened: Volume,
+  requests: [Request],
+  block_count: Size,
+  is_dry_run: Bool,
+  fill: fn(fn(Block, [u8]) fails io.Error) fails io.Error,
+) -> Text {
+  next = revision.revised(opened.catalog, requests, block_count)
   text = revision.report(opened.catalog, next, requests)
-  if not is_dry_run and next != opened.catalog {
-    opened.replace(next, _ => {})
+  if not is_dry_run and next != opened.catalog { opened.replace(next, fill) }
+  text
+}
+
+// The files that the listed sites have now, by SITE/PATH.
+fn stored_files(before: catalog.Catalog, listed: Map<Text, List<Text>>) -> Map<Text, PlacedFile> {
+  var stored = Map<Text, PlacedFile>()
+  before.each_file((site, file, span) => {
+    if listed.has(site.name) {
+      stored["{site.name}/{file.path}"] = PlacedFile { size: file.size, span }
+    }
+  })
+
+  stored
+}
+
+fn has_same_bytes(opened: Volume, stored: PlacedFile, source: io.File, seen: io.Stat) -> Bool {
+  if stored.size != seen.size { return false }
+  blocks = stored.span.of(opened.catalog.map)
+  var is_same = true, done = 0
+  while is_same and done < blocks.size {
+    piece = blocks[done..].first_items(blocks_per_read)
+    is_same = opened.read_blocks(piece) == read_piece(source, seen, done)
+    done += piece.size
   }
 
-  text
+  fail_if_changed(source, seen)
+  is_same
+}
+
+fn Pending.copy_from(self, folder: io.Folder, write: fn(Block, [u8]) fails io.Error) {
+  source = folder.open(@name)
+  for done in 0..Int(@extent.count) by blocks_per_read {
+    write(Block(@extent.first + done), read_piece(source, @seen, done))
+  }
+
+  fail_if_changed(source, @seen)
+}
+
+// Reads the next few blocks of a file. A free block has old bytes in it, so the last is padded.
+fn read_piece(source: io.File, seen: io.Stat, blocks_done: Size) -> List<u8> {
+  at = blocks_done * block_size
+  size = min(seen.size - at, blocks_per_read * block_size)
+  var bytes = source.read_exact(at, size) else fail source.error(:changed)
+  bytes.grow_to(size.round_up(block_size), 0)
+  bytes
+}
+
+fn fail_if_changed(source: io.File, seen: io.Stat) {
+  if source.stat() != seen { fail source.error(:changed) }
 }

@@ -211,6 +211,8 @@ fn load(take image: io.File) -> Volume {
   Volume { image, header, catalog: decoded }
 }
 
+pub fn Volume.stat(self) -> io.Stat { @image.stat() }
+
 // Replaces the map, durably.
 pub fn Volume.commit(edit self, map: [Block]) {
   proved require map.size == @catalog.map.size

@@ -176,7 +176,7 @@ fn Rewrite.bytes(self) -> List<u8> {
 fn rewrite(how: Rewrite) {
   var opened = open_to_edit("v")
   var room = Allocator.new(opened.catalog.map, opened.catalog.block_count)
-  first = if how.blocks > 0 { room.place(how.blocks)?.first else panic("it's small") } else { 0 }
+  first = room.place(how.blocks)?.first else panic("it's small")
   path = "f".repeat(how.name_blocks * block_size + 1)
   file = catalog.File { path, size: how.blocks * block_size }
   next = Catalog {
