@@ -1,8 +1,9 @@
 // These tests run the real main on a simulated machine.
-import random
+import random { Rng }
 import server/scenarios {
   CommandResult, check_all_or_nothing, check_concurrent, read_file_bytes, run_command, write_file,
 }
+import ./model { Model, ModelFile }
 
 // Returns a file's contents, with a whole block for each letter.
 fn blocks(letters: Str) -> Text {
@@ -525,4 +526,62 @@ test "an update skips what pack does, and the volume itself" with scenarios {
       """
     expect read_file_bytes("sites/a.ie/w") == packed
   })
+}
+
+// Often a file is as it was. A name with a dash sorts between a shorter one and what's inside that.
+fn drawn_files(site: Str, had: [ModelFile], edit rng: Rng) -> List<ModelFile> {
+  var files = List<ModelFile>()
+  for path in ["d-e", "d/e", "f"] {
+    if rng.chance(0.3) { continue }
+    letters = ["", "x", "ab"][rng.below(3)] + "abcde"[rng.below(3)..5 - rng.below(4)]
+    var contents = blocks(letters) + ["", "end", "End", "end\0"][rng.below(4)]
+    was = had.first_where(file => file.site == site and file.path == path)
+    if was is some(same) and rng.chance(0.5) { contents = same.contents }
+    files.push(ModelFile { site, path, contents })
+  }
+
+  files
+}
+
+test "through drawn updates, removals and merges, the volume is as a plain model says" (seed: u32)
+    with scenarios {
+  with_volume([("a.ie/f", "")], () => {
+    var rng = random.new(seed), present: Set<Text> = Set.of(["a.ie"])
+    var expected = Model { files: [ModelFile { site: "a.ie", path: "f", contents: "" }] }
+    for step in 0..6 {
+      names: List<Text> = ["b.ie", "a.ie-x", "a.ie", "c.ie"]
+      sites = names.filter(_ => rng.chance(0.5))
+      var command = "update v new{step}", given = List<ModelFile>()
+      if not sites.is_empty() and present.has_all(Set.of(sites)) and rng.chance(0.5) {
+        command = "remove v {sites.join(" ")}"
+        present.retain(site => not sites.has(site))
+      } else {
+        present.extend(sites)
+        for site in sites { given += drawn_files(site, expected.files, edit rng) }
+        for file in given {
+          write_file("new{step}/{file.site}/{file.path}", file.contents)
+        }
+
+        for site in sites + [""] { make_folder("new{step}/{site}".trim_suffix("/")) }
+      }
+
+      report = CommandResult { stdout: expected.change(sites, given) }
+      expect run_command("{command} --dry-run") == report
+      expect run_command(command) == report
+      expect run_command("list v").stdout == expected.listing()
+      expect number_after("Sites:", run_command("status v").stdout, 1) == present.size
+      if rng.chance(0.6) {
+        expect run_command("dedupe v --min-run {rng.between(1, 4)}").exit_code == 0
+        expected.adopt(run_command("list v").stdout)
+      }
+
+      for file in expected.files {
+        expect run_command("cat v {file.site}/{file.path}").stdout == file.contents
+      }
+    }
+  })
+}
+
+fn make_folder(path: Str) {
+  scenarios.main_host().edit_disk(disk => disk.folders[path] = true)
 }
