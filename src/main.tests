@@ -1,5 +1,7 @@
 // These tests run the real main on a simulated machine.
+import file_details
 import random { Rng }
+import sim
 import server/scenarios {
   CommandResult, check_all_or_nothing, check_concurrent, read_file_bytes, run_command, write_file,
 }
@@ -343,11 +345,15 @@ table Concurrent | arguments: Str {
   merge          | "dedupe v --min-run 3"
   merge_more     | "dedupe v --min-run 1"
   list           | "list v"
+  update         | "update v new"
+  remove         | "remove v a.ie"
 }
 
 test "two commands at once act as if one ran after the other" with scenarios {
+  set_time_limit(120s)
   (first, second) = (each(Concurrent.all), each(Concurrent.all))
   with_volume(three_sites(), () => {
+    write_files("new", new_files())
     check_concurrent(first.arguments, second.arguments, reads: ["list v", "sums v"])
   })
 }
@@ -584,4 +590,73 @@ test "through drawn updates, removals and merges, the volume is as a plain model
 
 fn make_folder(path: Str) {
   scenarios.main_host().edit_disk(disk => disk.folders[path] = true)
+}
+
+// On the merged sites, these change a file that others share, keep one, reuse a free stretch and
+// make the volume grow.
+fn new_files() -> List<(Str, Text)> {
+  [("a.ie/db", blocks("xaBcy")), ("a.ie/index", "hello"), ("d.ie/db", blocks("de"))]
+}
+
+test "whatever fails, the volume is as it was or fully updated" with scenarios {
+  set_time_limit(120s)
+  (is_growing, has_grown) = (each(false, true), each(false, true))
+  with_merged_sites(() => {
+    write_files("earlier", [("e.ie/f", blocks("fghij"))])
+    if has_grown { expect run_command("update v earlier").exit_code == 0 }
+    write_files("new", new_files()[if is_growing { 0 } else { 2 }..])
+    check_all_or_nothing("update v new", reads: ["list v", "sums v", "status v"])
+  })
+}
+
+fn set_mode(name: Str, mode: Int) {
+  scenarios.main_host().edit_disk(disk => {
+    with Fs, Disk, FileInfo, FileControl = edit disk {
+      file_details.chmod(system.any_path(name), mode) catch _ { panic("the file is there") }
+    }
+  })
+}
+
+test "a file that can't be read, or a full disk, leaves the volume as it was" with scenarios {
+  with_merged_sites(() => {
+    write_files("new", new_files())
+    sums = run_command("sums v")
+    for name in ["new/a.ie/index", "new/d.ie/db"] {
+      set_mode(name, 0)
+      for options in ["", " --dry-run"] {
+        expect run_command("update v new{options}") == failure("\"{name}\": access is denied")
+      }
+
+      set_mode(name, 0o600)
+    }
+
+    scenarios.main_host().edit_disk(disk => disk.free_bytes = 10_000)
+    expect run_command("update v new") == failure("\"v\": the disk is full")
+    expect run_command("sums v") == sums
+  })
+}
+
+test "a file that changes at any point is stored whole, or else fails the update" with scenarios {
+  set_time_limit(120s)
+  (was, given) = (blocks("a".repeat(65)), blocks(each("a", "b").repeat(65)))
+  changed = blocks("c".repeat(each(64, 65, 66)))
+  with_volume([("a.ie/f", was)], () => {
+    write_file("new/a.ie/f", given)
+    operation = each(1..=70)
+    (done, edited) = sim.pause_at_file_operation(
+      operation,
+      1m,
+      () => run_command("update v new"),
+      _ => write_file("new/a.ie/f", changed),
+    )
+
+    if operation == 70 { expect edited is none }  // So no operation was left out.
+    stored = run_command("cat v a.ie/f").stdout
+    if done.exit_code == 0 {
+      expect stored == given or stored == changed
+    } else {
+      expect done == failure("\"new/a.ie/f\": it has changed since it was read")
+      expect stored == was
+    }
+  })
 }
