@@ -11,9 +11,12 @@ pub type Allocator {
   starts: List<Size>,  // by stretch, its first block
   longest: List<Size>,
 }
+  claim every method { @block_count >= old @block_count }
 
 // Every block in `map` stays in use.
 pub fn Allocator.new(map: [Block], block_count: Size) -> Allocator {
+  claim result.block_count == block_count
+
   var starts = List<Size>(), sizes = List<Size>(), top = 0
   for block, is_used in space.usage(map, block_count) {
     if not is_used { continue }

@@ -19,7 +19,7 @@ pub data Site { name: Text, files: List<File> }
 pub data Catalog { sites: List<Site>, map: List<Block>, block_count: Size }
 
 // A site, and its part of the map.
-pub data StoredSite { site: Site, blocks: List<Block> }
+pub data StoredSite { site: Site, blocks: List<Block> } where blocks.size == site.block_count()
 
 // The positions of one file.
 pub data Span { start: Size, end: Size } where start <= end
@@ -49,8 +49,13 @@ pub fn Catalog.each_file<E>(self, visit: fn(Site, File, Span) fails E) fails E {
 }
 
 pub fn Catalog.split(self) -> List<StoredSite> {
+  claim @is_made_of(result)
+
   var stored = List<StoredSite>(), start = 0
-  for site in @sites {
+  for n, site in @sites {
+    invariant stored.size == n and start == position_total(@sites[..n])
+    invariant every k, done in stored { done.site == @sites[k] and done.blocks == @blocks_of(k) }
+
     end = start + site.block_count()
     stored.push(StoredSite { site, blocks: copy @map[start..end] })
     start = end
@@ -61,9 +66,35 @@ pub fn Catalog.split(self) -> List<StoredSite> {
 
 // Returns none if there are more blocks or positions than a volume can number.
 pub fn join(stored: [StoredSite], block_count: Size) -> Catalog? {
-  map = stored.flat_map(each => each.blocks)
-  if map.size > max_blocks or block_count > max_blocks { return none }
-  Catalog { sites: stored.map(each => each.site), map, block_count }
+  require every each in stored { each.blocks.all(block => block < block_count) }
+  claim if result is some(joined) {
+    joined.is_sound() and joined.is_made_of(stored) and joined.block_count == block_count
+  }
+
+  var joined = Catalog { sites: [], map: [], block_count }
+  for n, each in stored {
+    invariant joined.map.size == position_total(joined.sites) and joined.is_made_of(stored[..n])
+    invariant joined.block_count == block_count
+      and every block in joined.map { block < block_count }
+
+    joined.sites.push(each.site)
+    joined.map.extend(each.blocks)
+  }
+
+  if joined.map.size > max_blocks or block_count > max_blocks { return none }
+  joined
+}
+
+pub spec fn Catalog.is_made_of(self, stored: [StoredSite]) -> Bool {
+  stored.size == @sites.size
+    and every n, each in stored { each.site == @sites[n] and each.blocks == @blocks_of(n) }
+}
+
+// The part of the map that belongs to the nth site.
+pub spec fn Catalog.blocks_of(self, n: Int) -> [Block] {
+  if not 0 <= n < @sites.size { return [] }
+  (start, end) = (position_total(@sites[..n]), position_total(@sites[..n + 1]))
+  if 0 <= start <= end <= @map.size { @map[start..end] } else { [] }
 }
 
 // Every site's files, in order, without their names.

@@ -81,6 +81,14 @@ fn run(command: Command) {
       and is_dry_run == asked.dry_run
   }
 
+  claim before update.update(_, _, is_dry_run) {
+    command is :update(_, _, asked) and is_dry_run == asked.dry_run
+  }
+
+  claim before update.remove(_, names, is_dry_run) {
+    command is :remove(_, given, asked) and names == given and is_dry_run == asked.dry_run
+  }
+
   match command {
     :dedupe(image, options) => io.write_stdout(
       dedupe.dedupe(image.path(), options.min_run, options.memory.bytes, options.dry_run)

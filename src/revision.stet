@@ -25,6 +25,11 @@ data Row {
 }
 
 pub fn revised(before: Catalog, requests: [Request], block_count: Size) -> Catalog {
+  claim if succeeds { result.is_sound() and result.block_count == block_count }
+  claim if succeeds {
+    spares_other_sites(before, result, requests.map(request => request.name))
+  }
+
   given = Set.of(requests.map(request => request.name))
   var sites = before.split()
   sites.retain(stored => not given.has(stored.site.name))
@@ -34,6 +39,14 @@ pub fn revised(before: Catalog, requests: [Request], block_count: Size) -> Catal
 
   sites.sort_by(stored => stored.site.name[..])
   catalog.join(sites, block_count) else fail volume.Fault.too_large
+}
+
+// Whether each site that isn't named has the same files as before, on the same blocks.
+pub spec fn spares_other_sites(before: Catalog, after: Catalog, names: [Text]) -> Bool {
+  every n, site in before.sites {
+    names.has(site.name)
+      or any m, same in after.sites { same == site and after.blocks_of(m) == before.blocks_of(n) }
+  }
 }
 
 fn store(name: Str, files: [Incoming], old_map: [Block]) -> StoredSite {
@@ -52,6 +65,11 @@ fn store(name: Str, files: [Incoming], old_map: [Block]) -> StoredSite {
 
 // The rows are in the order of the requests.
 pub fn report(before: Catalog, after: Catalog, requests: [Request]) -> Text {
+  claim last add_up(_) returned total
+    and space.free_total(after.map, after.block_count)
+        - space.free_total(before.map, before.block_count)
+      == total.freed - total.written + after.block_count - before.block_count
+
   rows = tally(before, after, requests)
   total = add_up(rows)
   free_before = space.count_free(before.map, before.block_count)

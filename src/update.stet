@@ -14,6 +14,17 @@ data Pending { name: Text, seen: io.Stat, extent: Extent }
 
 // Each folder in `top` adds or replaces a site. Returns the report.
 pub fn update(image: Path, top: Path, is_dry_run: Bool) -> Text {
+  claim before Volume.replace(target, next, _) {
+    last pack.list_sites(_, _) returned given
+      and revision.spares_other_sites(target.catalog, next, given.keys())
+  }
+
+  claim if is_dry_run {
+    volume.open_to_edit never called and Volume.replace never called
+  }
+
+  claim never uses files except [files.read, io.File.lock, volume.open_to_edit, Volume.replace]
+
   var opened = if is_dry_run { volume.open_to_read(image) } else { volume.open_to_edit(image) }
   folder = io.Folder.open_to_read(top)
   var room = Allocator.new(opened.catalog.map, opened.catalog.block_count)
@@ -21,6 +32,8 @@ pub fn update(image: Path, top: Path, is_dry_run: Bool) -> Text {
   listed = pack.list_sites(folder, opened.stat())
   stored = stored_files(opened.catalog, listed)
   for site, paths in listed {
+    invariant every request in requests { listed.has(request.name) }
+
     var files = List<Incoming>()
     for path in paths {
       name = "{site}/{path}"
@@ -49,9 +62,20 @@ pub fn update(image: Path, top: Path, is_dry_run: Bool) -> Text {
 
 // Returns the report.
 pub fn remove(image: Path, names: [Text], is_dry_run: Bool) -> Text {
+  claim before Volume.replace(target, next, _) {
+    revision.spares_other_sites(target.catalog, next, names)
+  }
+
+  claim if is_dry_run {
+    volume.open_to_edit never called and Volume.replace never called
+  }
+
+  claim never uses files except [files.read, io.File.lock, volume.open_to_edit, Volume.replace]
+
   var opened = if is_dry_run { volume.open_to_read(image) } else { volume.open_to_edit(image) }
   given = Set.of(names).keys().sorted()
   present = Set.of(opened.catalog.sites.map(site => site.name))
+  prove every name in given { names.has(name) }
   missing = given.filter(name => not present.has(name))
   if not missing.is_empty() { fail NoSuchSites { names: missing } }
   requests = given.map(name => Request { name, files: none })
@@ -65,6 +89,24 @@ fn carry_out(
   is_dry_run: Bool,
   fill: fn(fn(Block, [u8]) fails io.Error) fails io.Error,
 ) -> Text {
+  proved require block_count >= opened.catalog.block_count
+
+  claim if is_dry_run { Volume.replace never called } except [fill]
+  claim before Volume.replace(target, next, _) {
+    revision.spares_other_sites(target.catalog, next, requests.map(request => request.name))
+  } except [fill]
+
+  // The report is of the change from the volume's old catalog to the one that's saved.
+  claim before Volume.replace(target, next, _) {
+    last revision.report(was, reported, _) returned _ and was == target.catalog and reported == next
+  } except [fill]
+
+  claim if succeeds and not is_dry_run {
+    last revision.report(was, reported, _) returned shown
+      and result == shown
+      and (reported == was or last Volume.replace(_, next, _) returned _ and next == reported)
+  } except [fill]
+
   next = revision.revised(opened.catalog, requests, block_count)
   text = revision.report(opened.catalog, next, requests)
   if not is_dry_run and next != opened.catalog { opened.replace(next, fill) }

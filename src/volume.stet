@@ -255,6 +255,22 @@ pub fn Volume.commit(edit self, map: [Block]) {
 // Bytes that can't be written until the live catalog is out of their way.
 data HeldWrite { at: Offset, bytes: List<u8> }
 
+// The blocks of a change that's being written. `is_used` is by the live catalog.
+type Draft { is_used: List<Bool>, held: List<HeldWrite> = [] }
+  claim every write in @held {
+    is_on_free_blocks(@is_used, write.at, write.at + write.bytes.size)
+  }
+
+spec fn is_on_free_blocks(is_used: [Bool], start: Int, end: Int) -> Bool {
+  first_block_at <= start
+    and end <= first_block_at + is_used.size * block_size
+    and every block, is_taken in is_used { not is_taken or misses_block(block, start, end) }
+}
+
+spec fn misses_block(block: Int, start: Int, end: Int) -> Bool {
+  end <= first_block_at + block * block_size or start >= first_block_at + (block + 1) * block_size
+}
+
 // Replaces the whole catalog, durably. `fill` passes on the bytes of each block that `next` adds to
 // those in use, in pieces of whole blocks, each with the number of its first.
 //
@@ -265,15 +281,30 @@ pub fn Volume.replace<E>(
   take next: Catalog,
   fill: fn(fn(Block, [u8]) fails io.Error) fails E | io.Error,
 ) {
+  proved require next.is_sound() and next.block_count >= @catalog.block_count
+
+  // It only writes where nothing is live, and never cuts off a block or the live catalog.
+  claim never uses files except [Volume.write_unused, make_live, io.File.resize, fill]
+  claim before io.File.resize(_, size) {
+    size >= old @header.catalog_end() and make_live never called
+  } except [fill]
+
+  // Each header that it makes is for a catalog that reads back as the old one or the new one.
+  claim before Header.successor(_, block_count, _, encoded) {
+    if catalog.decode(encoded, block_count) returns read_back {
+      read_back == old @catalog or read_back == old next
+    }
+  } except [fill]
+
   encoded = next.encode()
   catalog_at = @header.place_for_catalog(u32(next.block_count), encoded.size)
-  is_used = space.usage(@catalog.map, next.block_count)
-  var held = List<HeldWrite>(), moved: Header? = none
+  var draft = Draft { is_used: space.usage(@catalog.map, next.block_count) }
+  var moved: Header? = none
   cut_off_leftovers(@image, @header)
   {
-    fill((first, bytes) => @write_free_blocks(first, bytes, is_used, edit held))
-    @image.write_at(catalog_at, encoded)
-    if not held.is_empty() { moved = @copy_catalog(catalog_at + encoded.size) }
+    fill((first, bytes) => @write_free_blocks(first, bytes, edit draft))
+    @write_unused(catalog_at, encoded)
+    if not draft.held.is_empty() { moved = @copy_catalog(catalog_at + encoded.size) }
   } catch e {
     cut_off_leftovers(@image, @header) catch _ {}  // The first failure is the one to report.
     fail e
@@ -282,7 +313,7 @@ pub fn Volume.replace<E>(
   if moved is some(header) {
     make_live(@image, header)
     @header = header
-    for write in held { @image.write_at(write.at, write.bytes) }
+    for write in draft.held { @write_unused(write.at, write.bytes) }
   }
 
   header = @header.successor(u32(next.block_count), catalog_at, encoded)
@@ -290,36 +321,43 @@ pub fn Volume.replace<E>(
   (@header, @catalog) = (header, next)
 }
 
-// Holds back the part that would land on the live catalog, which is never more than its size.
-fn Volume.write_free_blocks(
-  self,
-  first: Block,
-  bytes: [u8],
-  is_used: [Bool],
-  edit held: List<HeldWrite>,
-) {
-  require bytes.size % block_size == 0
+fn Volume.write_unused(self, at: Offset, bytes: [u8]) {
+  proved require @header.is_clear_of(at, at + bytes.size) and at >= first_block_at
+  proved require every block in @catalog.map { misses_block(block, at, at + bytes.size) }
 
-  if is_used[first..first + bytes.size / block_size].has(true) {
+  @image.write_at(at, bytes)
+}
+
+// Holds back the part that would land on the live catalog, which is never more than its size.
+fn Volume.write_free_blocks(self, first: Block, bytes: [u8], edit draft: Draft) {
+  require bytes.size % block_size == 0
+  proved require every block in @catalog.map { block < draft.is_used.size and draft.is_used[block] }
+  claim draft.is_used == old draft.is_used
+
+  if draft.is_used[first..first + bytes.size / block_size].has(true) {
     panic("the update would overwrite a block that's in use, so nothing was saved")
   }
 
   at = offset_of(first)
   start = (@header.catalog_at - at).clamp(0, bytes.size)
   end = (@header.catalog_end().round_up(block_size) - at).clamp(0, bytes.size)
-  if start > 0 { @image.write_at(at, bytes[..start]) }
+  if start > 0 { @write_unused(at, bytes[..start]) }
   if start < end {
-    held.push(HeldWrite { at: at + start, bytes: copy bytes[start..end] })
+    draft.held.push(HeldWrite { at: at + start, bytes: copy bytes[start..end] })
   }
 
-  if end < bytes.size { @image.write_at(at + end, bytes[end..]) }
+  if end < bytes.size { @write_unused(at + end, bytes[end..]) }
 }
 
 // Writes the live catalog again beyond this offset, and returns the header that would switch to it.
 fn Volume.copy_catalog(self, beyond: Int) -> Header {
+  claim if succeeds {
+    result.block_count == @header.block_count and result.catalog_at >= beyond
+  }
+
   encoded = @catalog.encode()
   at = max(beyond, @header.catalog_end()).round_up(block_size)
-  @image.write_at(at, encoded)
+  @write_unused(at, encoded)
   @header.successor(@header.block_count, at, encoded)
 }
 
