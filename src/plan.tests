@@ -316,11 +316,23 @@ test "a merge keeps the rules when newcomers have joined the shared copies" (
   for round, min_run in minimums {
     map = checked_map(given, min_run)
     expect_rules(given, map, min_run)
-    expect_extents_paid_for(given.catalog, given.catalog.map, map, min_run)
+
+    // Sharing identical files may free nothing, as in the next test, but it never costs anything.
+    (before, midway) = (given.catalog.map, plan(given.catalog, given.labels, max_blocks).map)
+    expect Set.of(midway).size <= Set.of(before).size
+    expect listed_extents(given.catalog, midway) <= listed_extents(given.catalog, before)
+    expect_extents_paid_for(given.catalog, midway, map, min_run)
     given = given.after(map)
     expect_nothing_to_share(given, min_run)
     given = with_newcomers(given, seed + round)
   }
+}
+
+test "a newcomer in fewer extents is kept, even if other files hold all of the old copy" {
+  var given = example(["abx", "ycd", "abcd", "abcd"])
+  given = given.after([0, 1, 2, 3, 4, 5, 0, 1, 4, 5, 10, 11, 12, 13])
+  expect layouts(given.catalog, checked_map(given, 3))
+    == [[0, 1, 2], [3, 4, 5], [10, 11, 12, 13], [10, 11, 12, 13]]
 }
 
 test "a changed file counts once, and as whole only if it newly shares the kept copy" (
