@@ -44,14 +44,15 @@
   that fails removes its file. One that's killed leaves a file that the other commands refuse.
 - `pack` keeps only the names and bytes of regular files inside a site's folder. It names links,
   special files and files outside any site on standard error, skips them and succeeds.
-- A volume holds less than 16 TiB, counting shared blocks once for each file that uses them.
+- A volume holds less than 16 TiB. So do its files, added up as if they shared nothing.
 
 ### Merging
 - Only two files with the same size and the same bytes are a whole-file match, which needs no
   minimum. A short file that matches part of a longer one is a partial-file match.
 - Of identical files, the copy in the fewest extents is kept, then the one whose blocks the most
   files already share from end to end, and then the first. Files share from end to end if they list
-  exactly the same blocks.
+  exactly the same blocks. So a newcomer does displace an established copy that's in more extents,
+  even if that frees nothing.
 - Of files that share a run, the one in the fewest extents is kept whole, then the one with the most
   identical copies, and then the first. A file can also share a run with an earlier part of itself.
 - A file with identical copies is placed in that order by its kept copy. But a second merge would
@@ -98,4 +99,6 @@
   16 TiB, the command exits with 1 and the volume reads as before. A file that has to be written is
   being read from when it's first opened until it has been copied. A change is seen by its size, its
   date or its being replaced.
+- An update that fails gives back the room that it added to the image file. If it's killed, or fails
+  in its last steps, the image keeps that room for later changes to use or give back.
 - An update reads no other site's files, and holds no file whole in memory.

@@ -4,7 +4,8 @@ An offline deduplicator for a simulated volume of hosted websites. It fingerprin
 4 KiB blocks, compares the bytes of those that match, and extends each match forward and backward
 into a run. It keeps the least fragmented copy, repoints the others where the saving is worth the
 extra extents, and reports what each site recovers. If the fingerprints don't fit in the memory
-allowance, it makes several passes over slices of the hash range, and gets the same result.
+allowance, it makes several passes over slices of the hash range, and gets the same result. Sites can
+be added, updated and removed, and new files go in the space that merges have freed.
 
 ## Try it
 
@@ -35,12 +36,26 @@ The report looks like this. The number of passes can vary, since each run has it
 | &emsp;`--min-run BLOCKS` | The shortest partial-file match to share. The default is 8. Identical files are always shared |
 | &emsp;`--memory SIZE` | The most that the fingerprint table may take. The default is 64M |
 | &emsp;`--dry-run` | Reports, but changes nothing |
+| `update VOLUME SITES` | Adds a site for each folder in SITES, or replaces its files. Unchanged files keep their blocks |
+| `remove VOLUME SITE...` | Removes sites |
+| &emsp;`--dry-run` | For either, reports but changes nothing. So `remove` can show what a site alone holds |
 | `generate VOLUME [--sites N] [--seed N]` | Makes up a volume. The default is 300 sites, in 3.8 GiB |
 | `pack VOLUME SITES` | Makes a volume from real files. Each folder in SITES is a site |
 | `status VOLUME` | Counts the used and free blocks |
 | `list VOLUME` | Lists each file's size and blocks |
 | `sums VOLUME` | Prints each file's SHA-256, in the form that `sha256sum -c` reads |
 | `cat VOLUME SITE/PATH` | Prints a file |
+
+`update` and `remove` print this report. The first four columns count files, and the last two count
+blocks. What's written shares nothing until the next merge.
+
+    Site   Added  Changed  Removed  Kept  Written  Freed
+    b.ie       0        2        0     0        5      1
+    Total      0        2        0     0        5      1
+
+    Free blocks:  12 -> 8
+    Extents:      9 -> 9
+    All blocks:   21 -> 21
 
 It exits with 1 if a command fails, and with 2 for a wrong command line. NOTES.md has the finer rules.
 
@@ -58,7 +73,13 @@ The allowance limits the fingerprint table, which needs 16 bytes for each differ
 The catalog, the block map and the plan come on top of it. They take about 1.5% of these volumes'
 size, and about 6% of one whose files each have a single block.
 
+Adding all 300 sites to an empty volume took 4.3 s and 64 MiB, where packing them took 3.3 to 4 s.
+Changing every file on the merged volume took 4.5 s and 89 MiB, changing none 1.8 s, and changing one
+site 0.06 s. An update opens each new file twice, so 300,000 tiny files took 4 s to pack's 2.2 s.
+
 ## What's proved
+
+### Merging
 
 The planner only proposes a new block map. A rule that's marked *checked* is checked on every merge,
 before anything is saved. What's proved is that the check is never skipped, and that a map which
@@ -70,7 +91,7 @@ the merge, and leave the volume as it was.
   the disk gives the same bytes each time that they're read.
 - **Files read the same** (checked). In a saved map, every part of every file points at a block that
   was in use, and that holds the same bytes as its old one. A merge never writes to a block or cuts
-  one off, and no other command writes to a file, except to make a volume.
+  one off, and only `update` and `remove` also write to a file, except to make a volume.
 - **Whole files** (checked). A file is repointed whole only at a file of the same size, with the same
   bytes.
 - **The minimum** (checked). Every other change to the map is a run of the minimum or more, which
@@ -98,6 +119,21 @@ the merge, and leave the volume as it was.
   that, and adding a fingerprint never allocates, even when the table is full.
 - **A dry run** never opens the volume for writing.
 
+### Updating and removing
+
+- **Other sites.** In the catalog that's saved, every site that wasn't given has the same files as
+  before, on the same blocks.
+- **Nothing live is overwritten** (checked on every write). Apart from the headers, no write touches
+  a block that's in use or the live catalog, and neither is ever cut off. A volume never loses blocks.
+  The order of the writes and syncs, which makes a change all or nothing, is only tested.
+- **The catalog** that's made for saving decodes to the new sites and map. The copy that's made when
+  a volume grows decodes to the old ones.
+- **The totals** (checked before anything is saved). The rise in free blocks equals Freed, less
+  Written, plus the rise in all blocks. The report is of the change from the old catalog to the one
+  that's saved. Unless it's a dry run, a command that succeeds without saving has the same catalog on
+  both sides. The counts of files, which site gets each block, and the printing are only tested.
+- **A dry run** never opens the volume for writing.
+
 ## What's only tested
 
 - That anything is shared. The scan finds every equal block at any allowance, even if fingerprints
@@ -107,8 +143,12 @@ the merge, and leave the volume as it was.
 - Which copy is kept, and which runs are chosen. Generated volumes are checked against the rules and
   against a plain model.
 - Which repointed files the report counts as whole, and which under runs.
-- A kill, a power cut or a failing disk at each step of a merge, and commands that run at once. A
-  power cut may garble the write that's in progress.
+- That an updated site reads as its folder did, which files are kept, where the others are put, and
+  that a removed site is gone. Drawn updates, removals and merges are checked against a plain model.
+- That an update reads no other site's blocks, skips the volume itself, and leaves the volume as it
+  was if a file is unreadable or changes, the disk fills or the volume would reach 16 TiB.
+- A kill, a power cut or a failing disk at each step of a merge, an update or a removal, and commands
+  that run at once. A power cut may garble the write that's in progress.
 - That `pack` stores each file's bytes, never replaces a file and keeps the volume private, and that
   `cat` and `sums` read them through the map.
 - A header reads back as it was saved. Its spare stands in for a damaged one, and a damaged catalog
@@ -121,3 +161,6 @@ src/dedupe.stet is the place to start, and has the claims about a whole merge. I
 (with `fingerprints`) to label equal blocks, `plan` (with `versions`, `runs`, `windows` and `matches`) to propose
 a new map, `audit` to check that map, `steps` (with `ledger`) to check how it was reached, and `space`
 to count the saving. src/volume.stet describes the image file.
+
+src/update.stet has `update` and `remove`. They call `allocator` to place files, and `revision` for
+the new catalog and the report.
