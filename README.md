@@ -126,8 +126,8 @@ the merge, and leave the volume as it was.
 - **Nothing live is overwritten** (checked on every write). Apart from the headers, no write touches
   a block that's in use or the live catalog, and neither is ever cut off. A volume never loses blocks.
   The order of the writes and syncs, which makes a change all or nothing, is only tested.
-- **The catalog** that's made for saving decodes to the new sites and map. The copy that's made when
-  a volume grows decodes to the old ones.
+- **Saving.** Each catalog that gets a header decodes to the old sites and map, or to the new ones.
+  Writing it to the image, and that the new one ends up live, are only tested.
 - **The totals** (checked before anything is saved). The rise in free blocks equals Freed, less
   Written, plus the rise in all blocks. The report is of the change from the old catalog to the one
   that's saved. Unless it's a dry run, a command that succeeds without saving has the same catalog on
