@@ -1,8 +1,10 @@
 # Notes
 
 ## Open questions
-- **Should a dry run of `update` or `remove` say that it was one?** A merge's adds a line to its
-  report. The ticket asks for "the same report", so here these two add nothing.
+- **Is it enough that a stopped wipe can be finished by hand?** Zeros can't be taken back, so rule 11
+  is kept by saving the removal first. A `remove --wipe` that's stopped after that leaves the sites
+  removed but not yet erased. Their names are then unknown, so it's finished by `remove --wipe` with
+  no site. No other command finishes it, since "without `--wipe`, nothing is wiped".
 
 ## Rules that must always hold
 1. Every file reads the same after a merge as it did before.
@@ -23,13 +25,15 @@
 11. A crash, a power cut or a failure in `update` or `remove` leaves the volume as it was or with
     the whole change made, even while it grows.
 12. In either, the rise in free blocks equals Freed, less Written, plus the rise in all blocks.
+13. Once `remove --wipe` has succeeded, every free block holds only zeros, and no old record of names
+    is left. A power cut can't bring either back.
 
 ## Other rules
 ### Volumes
 - A volume is one image file of 4 KiB blocks, with a catalog that says which blocks each file of
   each site uses. A block is free if no file uses it. A volume never loses blocks.
-- Freed blocks keep their room in the image file, and their bytes until an update writes over them.
-  That includes a removed site's.
+- Freed blocks keep their room in the image file, and their bytes until an update writes over them
+  or they're wiped. That includes a removed site's. Old catalogs, with their names, can stay too.
 - Blocks have no checksums, and the catalog has no spare copy. The header has one, so damage to
   either is passed over, and mended by the next merge, update or removal.
 - A volume from an earlier release has no spare header until its next merge, update or removal, even
@@ -92,9 +96,11 @@
   use or newly written, and the volume grows by just what it needs. An empty file takes no block.
 - Blocks that an update frees count as in use until it ends.
 - `remove` can remove the last site. A name that's given twice counts once. If any name isn't on the
-  volume, it names each of those, exits with 1 and removes nothing. With no name it exits with 2.
+  volume, it names each of those, exits with 1 and removes nothing. With no name and no `--wipe`
+  it exits with 2.
 - The report has a row for each site that was given, in order of name. A freed block counts for the
-  first site by name that used it. A dry run prints the same report, and changes nothing.
+  first site by name that used it. A dry run prints the same report, ends with the same line as a
+  merge's, and changes nothing.
 - If a file can't be read, or changes while it's read, or the disk fills, or the volume would reach
   16 TiB, the command exits with 1 and the volume reads as before. A file that has to be written is
   being read from when it's first opened until it has been copied. A change is seen by its size, its
@@ -102,3 +108,17 @@
 - An update that fails gives back the room that it added to the image file. If it's killed, or fails
   in its last steps, the image keeps that room for later changes to use or give back.
 - An update reads no other site's files, and holds no file whole in memory.
+
+### Wiping
+- `remove --wipe` zeros every free block, whenever and however it was freed. It also zeros or cuts off
+  all that follows the blocks, except the live catalog: old catalogs, and what a killed update left.
+- A block that another site still uses isn't free, so it keeps its bytes, even if a departed customer
+  had the same ones.
+- Wiped counts the volume's free blocks that read as anything but zeros. Old catalogs don't count. A
+  dry run gives the same count.
+- Every wipe writes all the free blocks, even if it reports 0. After a failed sync, a block can read
+  as zeros while the disk still has its old bytes.
+- An unknown name, or a free block that can't be read, exits with 1 before anything is removed or
+  wiped. If the wipe fails later, the sites stay removed, and the message says how to finish it.
+- A wipe covers the image file. It can't reach backups, snapshots, or what the disk or its file system
+  keeps of bytes that were overwritten or cut off.
