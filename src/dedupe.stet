@@ -12,6 +12,8 @@ import ./steps { Start }
 import ./survey { Survey }
 import ./volume
 
+pub const dry_run_line = "This was a dry run, so nothing was changed.\n"
+
 // Returns the report.
 pub fn dedupe(image: Path, min_run: MinRun, allowance: Allowance, is_dry_run: Bool) -> Text {
   // Every part of every file keeps its bytes.
@@ -105,7 +107,7 @@ pub fn dedupe(image: Path, min_run: MinRun, allowance: Allowance, is_dry_run: Bo
 
   var text = report(opened.catalog, files, planned, found)
   if is_dry_run {
-    text.add("This was a dry run, so nothing was changed.\n")
+    text.add(dry_run_line)
   } else if planned.map != opened.catalog.map {
     opened.commit(planned.map)
   }

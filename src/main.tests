@@ -33,6 +33,10 @@ fn failure(message: Str) -> CommandResult {
   CommandResult { exit_code: 1, stderr: "runmerge: {message}\n" }
 }
 
+fn dry_run(report: Str) -> CommandResult {
+  CommandResult { stdout: "{report}This was a dry run, so nothing was changed.\n" }
+}
+
 test "packed files read back, whatever their size" with scenarios {
   files = [
     ("a.ie/empty", ""),
@@ -388,7 +392,7 @@ test "removing a site frees only the blocks that no other file uses" with scenar
       All blocks:   17 -> 17
 
       """
-    expect run_command("remove v a.ie --dry-run") == CommandResult { stdout: report }
+    expect run_command("remove v a.ie --dry-run") == dry_run(report)
     expect read_file_bytes("v") == merged
     expect run_command("remove v a.ie") == CommandResult { stdout: report }
     expect run_command("list v").stdout == others
@@ -474,7 +478,7 @@ test "sites join, change and leave, and a newcomer doesn't displace a shared cop
 
       """
     merged = read_file_bytes("v")
-    expect run_command("update v new --dry-run") == CommandResult { stdout: report }
+    expect run_command("update v new --dry-run") == dry_run(report)
     expect read_file_bytes("v") == merged
     expect run_command("update v new") == CommandResult { stdout: report }
     expect run_command("dedupe v --memory 600").stdout == """
@@ -571,9 +575,9 @@ test "through drawn updates, removals and merges, the volume is as a plain model
         for site in sites + [""] { make_folder("new{step}/{site}".trim_suffix("/")) }
       }
 
-      report = CommandResult { stdout: expected.change(sites, given) }
-      expect run_command("{command} --dry-run") == report
-      expect run_command(command) == report
+      report = expected.change(sites, given)
+      expect run_command("{command} --dry-run") == dry_run(report)
+      expect run_command(command) == CommandResult { stdout: report }
       expect run_command("list v").stdout == expected.listing()
       expect number_after("Sites:", run_command("status v").stdout, 1) == present.size
       if rng.chance(0.6) {

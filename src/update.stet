@@ -2,6 +2,7 @@
 import io
 import ./allocator { Allocator }
 import ./catalog { Block, Extent, File, FileSize, PlacedFile, block_size }
+import ./dedupe { dry_run_line }
 import ./pack
 import ./revision { Fate, Incoming, Request }
 import ./volume { Volume, blocks_per_read }
@@ -55,9 +56,11 @@ pub fn update(image: Path, top: Path, is_dry_run: Bool) -> Text {
     requests.push(Request { name: site, files })
   }
 
-  carry_out(edit opened, requests, room.block_count, is_dry_run, write => {
+  text = carry_out(edit opened, requests, room.block_count, is_dry_run, write => {
     for file in pending { file.copy_from(folder, write) }
   })
+
+  if is_dry_run { text + dry_run_line } else { text }
 }
 
 // Returns the report.
@@ -79,7 +82,8 @@ pub fn remove(image: Path, names: [Text], is_dry_run: Bool) -> Text {
   missing = given.filter(name => not present.has(name))
   if not missing.is_empty() { fail NoSuchSites { names: missing } }
   requests = given.map(name => Request { name, files: none })
-  carry_out(edit opened, requests, opened.catalog.block_count, is_dry_run, _ => {})
+  text = carry_out(edit opened, requests, opened.catalog.block_count, is_dry_run, _ => {})
+  if is_dry_run { text + dry_run_line } else { text }
 }
 
 fn carry_out(
