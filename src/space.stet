@@ -23,6 +23,15 @@ pub fn count_free(map: [Block], block_count: Size) -> Size {
   usage(map, block_count).count(is_used => not is_used)
 }
 
+pub fn free_blocks(map: [Block], block_count: Size) -> List<Block> {
+  var free = List<Block>()
+  for block, is_used in usage(map, block_count) {
+    if not is_used { free.push(Block(block)) }
+  }
+
+  free
+}
+
 pub spec fn free_total(map: [Block], block_count: Int) -> Int {
   range_list(0, block_count).count(block => is_free(map, block))
 }
@@ -85,6 +94,7 @@ spec fn is_released(done: [Block], was: [Bool], stays: [Bool], now: [Bool]) -> B
 
 expect usage([3, 0, 3], 5) == [true, false, false, true, false]
 expect count_free([3, 0, 3], 5) == 3
+expect free_blocks([3, 0, 3], 5) == [1, 2, 4]
 
 test "a block is recovered once, and only when nobody uses it" {
   sites: List<Size> = [2, 2, 2]

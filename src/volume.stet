@@ -13,6 +13,9 @@
 // An update does the same, after it has written its files to free blocks. If the volume grows over
 // the live catalog, a copy of that is first made live further on.
 //
+// A wipe changes no header. It zeros the free blocks and the gap before the live catalog, and cuts
+// off what follows that.
+//
 // A power cut may garble whatever is being written, so a slot is only written while the other has a
 // header to fall back on.
 import crc
@@ -28,6 +31,8 @@ const first_block_at = 2 * block_size
 
 // The most blocks that are read in one call, so that they're still in the cache when they're used.
 pub const blocks_per_read = 64
+
+const zeros = [u8(0); blocks_per_read * block_size]
 
 pub table Fault | message: Str {
   not_a_volume  | "it isn't a volume, or was never finished"
@@ -359,6 +364,36 @@ fn Volume.copy_catalog(self, beyond: Int) -> Header {
   at = max(beyond, @header.catalog_end()).round_up(block_size)
   @write_unused(at, encoded)
   @header.successor(@header.block_count, at, encoded)
+}
+
+// Durably erases all but the headers, the blocks that are in use and the live catalog.
+//
+// It skips nothing that reads as zeros, since an earlier wipe whose sync failed may have left zeros
+// that read back but aren't on the disk.
+pub fn Volume.wipe(self) {
+  for extent in catalog.extents(space.free_blocks(@catalog.map, @catalog.block_count)) {
+    @write_zeros(offset_of(extent.first), offset_of(extent.first + extent.count))
+  }
+
+  @write_zeros(offset_of(@header.block_count), @header.catalog_at)
+  cut_off_leftovers(@image, @header)
+  @image.sync()
+}
+
+fn Volume.write_zeros(self, start: Offset, end: Offset) {
+  for at in start..end by zeros.size { @write_unused(at, zeros.first_items(end - at)) }
+}
+
+// Counts those of these blocks that hold anything but zeros.
+pub fn Volume.count_nonzero(self, blocks: [Block]) -> Size {
+  var count = 0
+  for piece in blocks.chunks(blocks_per_read) {
+    for bytes in @read_blocks(piece).chunks(block_size) {
+      if bytes != zeros[..block_size] { count += 1 }
+    }
+  }
+
+  count
 }
 
 // Space that was added before a failed sync can stay unsaved even if it's written again.

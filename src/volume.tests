@@ -262,3 +262,110 @@ test "what's saved after a disk error in a growing volume survives a power cut" 
   then = each(Setback.nothing, Setback.power_cut(each(0..24)))
   expect_no_bytes_lost([failed, (Rewrite { blocks: each(0, 8) }, then)], each(0..3))
 }
+
+fn wipe() { open_to_edit("v").wipe() }
+
+// Whether the image is just its headers, the blocks that are in use and the live catalog, with
+// zeros between them.
+fn is_wiped() -> Bool {
+  opened = open_to_read("v")
+  var image = copy Fs.files["v"]
+  for block in opened.catalog.map { image[offset_of(block)..][..block_size].fill(0) }
+  image[first_block_at..]
+    == List.filled(opened.header.catalog_at - first_block_at, u8(0)) + opened.catalog.encode()
+}
+
+// The first two rewrites leave an old catalog before the live one, and the third leaves one after.
+test "a wipe leaves only the file and the live catalog" {
+  create_sample()
+  rewrites = [
+    Rewrite { blocks: 9, name_blocks: 2 },
+    Rewrite { blocks: 2, name_blocks: 2 },
+    Rewrite { blocks: 1 },
+  ]
+
+  for how in rewrites[..each(1..=3)] { rewrite(how) }
+  (bytes, before) = (stored_bytes(), copy open_to_read("v").catalog)
+  wipe()
+  expect is_wiped() and stored_bytes() == bytes and open_to_read("v").catalog == before
+}
+
+test "a wipe counts and zeros every byte of a stretch that takes several writes" {
+  block_count = each(1, 63, 64, 65, 129)
+  create("v", add => {
+    for n in 0..block_count {
+      var bytes = [u8(0); block_size]
+      bytes[[0, block_size - 1, 77][n % 3]] = u8(n % 3 < 2)
+      add(bytes)
+    }
+
+    Catalog { sites: [], map: [], block_count }
+  })
+
+  all = space.free_blocks([], block_count)
+  expect open_to_read("v").count_nonzero(all) == block_count - block_count / 3
+  wipe()
+  expect is_wiped() and open_to_read("v").count_nonzero(all) == 0
+}
+
+// A rewrite, or a wipe if there's none.
+data Step { rewrite: Rewrite?, setback: Setback = :nothing }
+
+// None of these steps may lose the file, and a wipe that follows them has to outlast a power cut.
+fn expect_wipe_lasts(steps: [Step], seed: Int) {
+  Disk.garbles_torn_writes = true
+  Disk.truncate_always_writes = false
+  var allowed: List<List<u8>> = [stored_bytes()]
+  for n, step in steps {
+    if step.setback is :power_cut(changes) { Disk.power_loss_after = changes }
+    if step.setback is :disk_error(changes) { Disk.failing_changes = [changes] }
+    {
+      if step.rewrite is some(how) {
+        allowed.push(how.bytes())
+        rewrite(how)
+        allowed = [how.bytes()]
+      } else {
+        wipe()
+      }
+    } catch io.Error(_) {
+      expect step.setback is not :nothing
+    }
+
+    Disk.failing_changes = []
+    if step.setback is :power_cut(_) { Disk.restart(seed + n) }
+    expect allowed.has(stored_bytes())
+  }
+
+  bytes = stored_bytes()
+  wipe()
+  Disk.restart(seed)
+  expect is_wiped() and stored_bytes() == bytes
+}
+
+test "whatever went wrong before, a wipe that succeeds outlasts a power cut" (
+  steps: [Step; 4],
+  seed: u16,
+) {
+  create_sample()
+  expect_wipe_lasts(steps, seed)
+}
+
+// The zeros and the cut of a wipe whose sync failed still read back.
+test "a wipe outlasts a power cut even if it follows a wipe or a rewrite that failed" {
+  set_time_limit(120s)
+  create_sample()
+  rewrite(Rewrite { blocks: 9, name_blocks: 2 })
+  rewrite(Rewrite { blocks: 2, name_blocks: 2 })
+  if each(false, true) { rewrite(Rewrite { blocks: 1 }) }
+  failed = Step { rewrite: each(none, Rewrite { blocks: 0 }), setback: :disk_error(each(0..14)) }
+  expect_wipe_lasts([failed], each(0..3))
+}
+
+test "a power cut at any step of a wipe spares the file, and another wipe finishes the job" {
+  set_time_limit(120s)
+  create_sample()
+  rewrite(Rewrite { blocks: 9, name_blocks: 2 })
+  rewrite(Rewrite { blocks: 2, name_blocks: 2 })
+  if each(false, true) { rewrite(Rewrite { blocks: 1 }) }
+  expect_wipe_lasts([Step { rewrite: none, setback: :power_cut(each(0..9)) }], each(0..10))
+}
