@@ -29,12 +29,12 @@ type Command =
   | pack(volume: cli.File, sites: cli.File)
   // add or replace a site for each folder in a folder
   | update(volume: cli.File, sites: cli.File, Update)
-  | remove(volume: cli.File, site: SiteNames, Update)  // remove sites
-  | generate(volume: cli.File, Generate)               // make a volume of made-up sites
-  | status(volume: cli.File)                           // count the used and free blocks
-  | list(volume: cli.File)                             // list each file's size and blocks
-  | sums(volume: cli.File)                             // print each file's SHA-256
-  | cat(volume: cli.File, file: Text)                  // print a file, named as SITE/PATH
+  | remove(volume: cli.File, Remove)      // remove sites
+  | generate(volume: cli.File, Generate)  // make a volume of made-up sites
+  | status(volume: cli.File)              // count the used and free blocks
+  | list(volume: cli.File)                // list each file's size and blocks
+  | sums(volume: cli.File)                // print each file's SHA-256
+  | cat(volume: cli.File, file: Text)     // print a file, named as SITE/PATH
 
 data Dedupe {
   min_run: MinRun = 8,  // the shortest partial-file match to share, in 4 KiB blocks
@@ -46,7 +46,11 @@ data Update {
   dry_run: Bool,  // report, but change nothing
 }
 
-type SiteNames = List<Text> where it.size > 0
+data Remove {
+  sites: List<Text>,
+  wipe: Bool,     // also zero every free block, and erase old names. No site need be named
+  dry_run: Bool,  // report, but change nothing
+} where wipe or not sites.is_empty(), "name a site to remove, or give --wipe"
 
 // A size such as 4096, 512K or 64M.
 type Memory { bytes: Allowance }
@@ -71,6 +75,7 @@ data Generate {
 
 Command is cli.Cli
 Dedupe is cli.Cli { min_run as "--min-run BLOCKS", memory as "--memory SIZE" }
+Remove is cli.Cli { sites as "SITE" }
 Generate is cli.Cli { sites as "--sites N", seed as "--seed N" }
 
 fn run(command: Command) {
@@ -85,8 +90,11 @@ fn run(command: Command) {
     command is :update(_, _, asked) and is_dry_run == asked.dry_run
   }
 
-  claim before update.remove(_, names, is_dry_run) {
-    command is :remove(_, given, asked) and names == given and is_dry_run == asked.dry_run
+  claim before update.remove(_, names, should_wipe, is_dry_run) {
+    command is :remove(_, asked)
+      and names == asked.sites
+      and should_wipe == asked.wipe
+      and is_dry_run == asked.dry_run
   }
 
   match command {
@@ -96,8 +104,8 @@ fn run(command: Command) {
     :pack(image, sites) => pack.pack(sites.path(), image.path())
     :update(image, sites, options) =>
       io.write_stdout(update.update(image.path(), sites.path(), options.dry_run))
-    :remove(image, names, options) =>
-      io.write_stdout(update.remove(image.path(), names, options.dry_run))
+    :remove(image, options) =>
+      io.write_stdout(update.remove(image.path(), options.sites, options.wipe, options.dry_run))
     :generate(image, options) => sample.generate(image.path(), options.sites, options.seed)
     :status(image) => io.write_stdout(inspect.status(volume.open_to_read(image.path()).catalog))
     :list(image) => inspect.print_files(volume.open_to_read(image.path()).catalog)
@@ -114,6 +122,9 @@ fn main() -> u8 {
       volume.Fault(fault) => "the volume can't be used: {fault.message}"
       inspect.NoSuchFile(missing) => "the volume has no file {missing.name}"
       update.NoSuchSites(missing) => "the volume has no site {missing.names.join(" or ")}"
+      update.UnfinishedWipe(stopped) =>
+        "{stopped.cause}, so the wipe didn't finish. Any sites that you named are removed. "
+          + "To finish it, run remove --wipe with no site"
     }
 
     return io.report(1, "runmerge: {system.unquoted_line(message)}")

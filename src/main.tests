@@ -664,3 +664,89 @@ test "a file that changes at any point is stored whole, or else fails the update
     }
   })
 }
+
+fn image_has(text: Str) -> Bool {
+  (read_file_bytes("v") else panic("it's there")).contains(text)
+}
+
+test "a wipe erases a departed customer, and later those who left without one" with scenarios {
+  lib = "{"a".repeat(63)}\n".repeat(64) + "end of lib\n"
+  kept: List<(Str, Text)> = [("a.ie/lib", lib), ("c.ie/lib", lib)]
+  leaving: List<(Str, Text)> = [
+    ("b.ie/conf", "password=hunter2\n"),
+    ("b.ie/disk", blocks("\0") + "tail\n"),
+    ("d.ie/conf", "password=swordfish\n"),
+  ]
+
+  with_volume(kept + leaving, () => {
+    expect run_command("dedupe v").stdout.contains("Free blocks:  0 -> 2\n")
+    merged = read_file_bytes("v")
+    write_files("new", [("a.ie/lib", lib), ("a.ie/page", "hello\n")])
+    expect run_command("update v new --dry-run") == dry_run("""
+      Site   Added  Changed  Removed  Kept  Written  Freed
+      a.ie       1        0        0     1        1      0
+      Total      1        0        0     1        1      0
+
+      Free blocks:  2 -> 1
+      Extents:      5 -> 6
+      All blocks:   8 -> 8
+
+      """)
+    report = """
+      Site   Added  Changed  Removed  Kept  Written  Freed
+      b.ie       0        0        2     0        0      3
+      Total      0        0        2     0        0      3
+
+      Free blocks:  2 -> 5
+      Extents:      5 -> 3
+      All blocks:   8 -> 8
+      Wiped:        4 blocks
+
+      """
+    expect run_command("remove v b.ie --wipe --dry-run") == dry_run(report)
+    expect run_command("remove v b.ie nowhere.ie --wipe")
+      == failure("the volume has no site nowhere.ie")
+    expect read_file_bytes("v") == merged
+    expect run_command("remove v b.ie --wipe") == CommandResult { stdout: report }
+    for gone in ["hunter2", "tail", "b.ie", "disk"] { expect not image_has(gone) }
+
+    expect run_command("remove v d.ie").stdout == """
+      Site   Added  Changed  Removed  Kept  Written  Freed
+      d.ie       0        0        1     0        0      1
+      Total      0        0        1     0        0      1
+
+      Free blocks:  5 -> 6
+      Extents:      3 -> 2
+      All blocks:   8 -> 8
+
+      """
+    expect image_has("swordfish") and image_has("d.ie")
+    expect run_command("remove v --wipe").stdout == """
+      Site   Added  Changed  Removed  Kept  Written  Freed
+      Total      0        0        0     0        0      0
+
+      Free blocks:  6 -> 6
+      Extents:      2 -> 2
+      All blocks:   8 -> 8
+      Wiped:        1 block
+
+      """
+    for gone in ["swordfish", "d.ie", "conf"] { expect not image_has(gone) }
+    expect run_command("remove v --wipe").stdout.ends_with("Wiped:        0 blocks\n")
+    expect_contents(kept)
+  })
+}
+
+test "only remove can wipe, and only a wipe needs no site" with scenarios {
+  with_merged_sites(() => {
+    write_files("new", new_files())
+    for command in [
+      "update v new --wipe",
+      "dedupe v --wipe",
+      "remove v --dry-run",
+      "remove --wipe",
+    ] {
+      expect run_command(command).exit_code == 2
+    }
+  })
+}

@@ -5,9 +5,13 @@ import ./catalog { Block, Extent, File, FileSize, PlacedFile, block_size }
 import ./dedupe { dry_run_line }
 import ./pack
 import ./revision { Fate, Incoming, Request }
+import ./space
 import ./volume { Volume, blocks_per_read }
 
 pub data NoSuchSites { names: List<Text> }
+
+// The sites were removed, but what they left behind may still be in the image.
+pub data UnfinishedWipe { cause: io.Error }
 
 // A file that has to be written. It's named as SITE/PATH, and `seen` is how it was when it was
 // given its blocks.
@@ -64,7 +68,7 @@ pub fn update(image: Path, top: Path, is_dry_run: Bool) -> Text {
 }
 
 // Returns the report.
-pub fn remove(image: Path, names: [Text], is_dry_run: Bool) -> Text {
+pub fn remove(image: Path, names: [Text], should_wipe: Bool, is_dry_run: Bool) -> Text {
   claim before Volume.replace(target, next, _) {
     revision.spares_other_sites(target.catalog, next, names)
   }
@@ -73,7 +77,14 @@ pub fn remove(image: Path, names: [Text], is_dry_run: Bool) -> Text {
     volume.open_to_edit never called and Volume.replace never called
   }
 
-  claim never uses files except [files.read, io.File.lock, volume.open_to_edit, Volume.replace]
+  claim if is_dry_run or not should_wipe { Volume.wipe never called }
+  claim never uses files except [
+    files.read,
+    io.File.lock,
+    volume.open_to_edit,
+    Volume.replace,
+    Volume.wipe,
+  ]
 
   var opened = if is_dry_run { volume.open_to_read(image) } else { volume.open_to_edit(image) }
   given = Set.of(names).keys().sorted()
@@ -82,8 +93,23 @@ pub fn remove(image: Path, names: [Text], is_dry_run: Bool) -> Text {
   missing = given.filter(name => not present.has(name))
   if not missing.is_empty() { fail NoSuchSites { names: missing } }
   requests = given.map(name => Request { name, files: none })
-  text = carry_out(edit opened, requests, opened.catalog.block_count, is_dry_run, _ => {})
-  if is_dry_run { text + dry_run_line } else { text }
+  wiped = if should_wipe { wiped_line(opened, requests) } else { "" }
+  text = carry_out(edit opened, requests, opened.catalog.block_count, is_dry_run, _ => {}) + wiped
+  if is_dry_run { return text + dry_run_line }
+
+  // This comes last, since until the removal is saved, a crash would bring the sites back.
+  if should_wipe {
+    opened.wipe() catch cause { fail UnfinishedWipe { cause } }
+  }
+
+  text
+}
+
+// The report's line for a wipe that would follow these removals.
+fn wiped_line(opened: Volume, requests: [Request]) -> Text {
+  left = revision.revised(opened.catalog, requests, opened.catalog.block_count)
+  count = opened.count_nonzero(space.free_blocks(left.map, left.block_count))
+  "Wiped:        {count.with_noun("block", "blocks")}\n"
 }
 
 fn carry_out(
