@@ -118,7 +118,7 @@
   dry run gives the same count.
 - Every wipe writes all the free blocks, even if it reports 0. After a failed sync, a block can read
   as zeros while the disk still has its old bytes.
-- An unknown name, or a free block that can't be read, exits with 1 before anything is removed or
-  wiped. If the wipe fails later, the sites stay removed, and the message says how to finish it.
+- The removal is saved before anything is wiped. If the wipe then fails, the command exits with 1 and
+  prints no report. The sites stay removed, and the message says how to finish it.
 - A wipe covers the image file. It can't reach backups, snapshots, or what the disk or its file system
   keeps of bytes that were overwritten or cut off.

@@ -351,6 +351,7 @@ table Concurrent | arguments: Str {
   list           | "list v"
   update         | "update v new"
   remove         | "remove v a.ie"
+  wipe           | "remove v c.ie --wipe"
 }
 
 test "two commands at once act as if one ran after the other" with scenarios {
@@ -543,7 +544,7 @@ fn drawn_files(site: Str, had: [ModelFile], edit rng: Rng) -> List<ModelFile> {
   var files = List<ModelFile>()
   for path in ["d-e", "d/e", "f"] {
     if rng.chance(0.3) { continue }
-    letters = ["", "x", "ab"][rng.below(3)] + "abcde"[rng.below(3)..5 - rng.below(4)]
+    letters = ["", "x", "ab", "\0"][rng.below(4)] + "abcde"[rng.below(3)..5 - rng.below(4)]
     var contents = blocks(letters) + ["", "end", "End", "end\0"][rng.below(4)]
     was = had.first_where(file => file.site == site and file.path == path)
     if was is some(same) and rng.chance(0.5) { contents = same.contents }
@@ -553,16 +554,22 @@ fn drawn_files(site: Str, had: [ModelFile], edit rng: Rng) -> List<ModelFile> {
   files
 }
 
-test "through drawn updates, removals and merges, the volume is as a plain model says" (seed: u32)
-    with scenarios {
+test "through drawn updates, removals, wipes and merges, the volume is as a plain model says" (
+  seed: u32,
+) with scenarios {
   with_volume([("a.ie/f", "")], () => {
     var rng = random.new(seed), present: Set<Text> = Set.of(["a.ie"])
     var expected = Model { files: [ModelFile { site: "a.ie", path: "f", contents: "" }] }
-    for step in 0..6 {
+    for step in 0..8 {
       names: List<Text> = ["b.ie", "a.ie-x", "a.ie", "c.ie"]
-      sites = names.filter(_ => rng.chance(0.5))
+      var sites = names.filter(_ => rng.chance(0.5))
+      is_wipe = rng.chance(0.3)
       var command = "update v new{step}", given = List<ModelFile>()
-      if not sites.is_empty() and present.has_all(Set.of(sites)) and rng.chance(0.5) {
+      if is_wipe {
+        sites.retain(site => present.has(site))
+        command = (["remove v --wipe"] + sites).join(" ")
+        present.retain(site => not sites.has(site))
+      } else if not sites.is_empty() and present.has_all(Set.of(sites)) and rng.chance(0.5) {
         command = "remove v {sites.join(" ")}"
         present.retain(site => not sites.has(site))
       } else {
@@ -575,11 +582,13 @@ test "through drawn updates, removals and merges, the volume is as a plain model
         for site in sites + [""] { make_folder("new{step}/{site}".trim_suffix("/")) }
       }
 
-      report = expected.change(sites, given)
+      var report = expected.change(sites, given)
+      if is_wipe { report += expected.wipe() }
       expect run_command("{command} --dry-run") == dry_run(report)
       expect run_command(command) == CommandResult { stdout: report }
       expect run_command("list v").stdout == expected.listing()
       expect number_after("Sites:", run_command("status v").stdout, 1) == present.size
+      expect_image(expected, if is_wipe { present.size } else { none })
       if rng.chance(0.6) {
         expect run_command("dedupe v --min-run {rng.between(1, 4)}").exit_code == 0
         expected.adopt(run_command("list v").stdout)
@@ -590,6 +599,19 @@ test "through drawn updates, removals and merges, the volume is as a plain model
       }
     }
   })
+}
+
+// Just the model's blocks hold anything but zeros. After a wipe, each site is named only once.
+fn expect_image(expected: Model, sites_after_wipe: Size?) {
+  image = read_file_bytes("v") else panic("it's there")
+  for block in 0..expected.block_count {
+    expect (image[(2 + block) * 4096..][..4096] != blocks("\0").bytes)
+      == expected.nonzero.has(block)
+  }
+
+  if sites_after_wipe is some(count) {
+    expect image[(2 + expected.block_count) * 4096..].utf8_lossy().count(".ie") == count
+  }
 }
 
 fn make_folder(path: Str) {
@@ -748,5 +770,30 @@ test "only remove can wipe, and only a wipe needs no site" with scenarios {
     ] {
       expect run_command(command).exit_code == 2
     }
+  })
+}
+
+test "whatever fails in a wipe, the sites are all there or all removed" with scenarios {
+  set_time_limit(120s)
+  command = each("remove v a.ie c.ie --wipe", "remove v --wipe")
+  with_merged_sites(() => check_all_or_nothing(command, reads: ["list v", "sums v"]))
+}
+
+test "a wipe that fails after the removal says how to finish it" with scenarios {
+  with_merged_sites(() => {
+    // Mending the spare header takes two changes to the disk, and the removal takes seven.
+    scenarios.main_host().edit_disk(disk => disk.failing_changes = [9])
+    done = run_command("remove v b.ie --wipe")
+    expect done.exit_code == 1
+      and done.stdout == ""
+      and done.stderr.starts_with("runmerge: \"v\": ")
+    expect done.stderr.ends_with(
+      ", so the wipe didn't finish. Any sites that you named are removed. "
+        + "To finish it, run remove --wipe with no site\n"
+    )
+
+    expect run_command("remove v b.ie --wipe") == failure("the volume has no site b.ie")
+    expect image_has("b.ie") and run_command("remove v --wipe").exit_code == 0
+    expect not image_has("zzz") and not image_has("b.ie")
   })
 }

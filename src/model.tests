@@ -1,14 +1,23 @@
-// A plain model of updating and removing sites, written from the ticket's words.
+// A plain model of updating, removing and wiping, written from the tickets' words.
 import unicode
 
 pub data ModelFile { site: Text, path: Text, contents: Text, blocks: List<Int> = [] }
 
-// The files are in `list`'s order.
-pub data Model { files: List<ModelFile> = [], block_count: Int = 0 }
+// The files are in `list`'s order. `nonzero` has the blocks that hold anything but zeros.
+pub data Model { files: List<ModelFile> = [], block_count: Int = 0, nonzero: Set<Int> = Set() }
 
 fn used_blocks(files: [ModelFile]) -> Set<Int> { Set.of(files.flat_map(file => file.blocks)) }
 
 fn Model.free_blocks(self) -> Int { @block_count - used_blocks(@files).size }
+
+pub fn Model.is_free(self, block: Int) -> Bool { @files.all(file => not file.blocks.has(block)) }
+
+// Returns the report's extra line.
+pub fn Model.wipe(edit self) -> Text {
+  wiped = @nonzero.keys().filter(block => @is_free(block))
+  @nonzero.retain(block => not wiped.has(block))
+  "Wiped:        {wiped.size} {if wiped.size == 1 { "block" } else { "blocks" }}\n"
+}
 
 fn extent_texts(blocks: [Int]) -> List<Text> {
   var runs = List<(Int, Int)>()
@@ -72,6 +81,11 @@ pub fn Model.change(edit self, sites: [Text], given: [ModelFile]) -> Text {
       counts.increment((file.site, "Kept"))
     } else {
       file.blocks = @place(file.contents.size.ceil_div(4096), edit busy)
+      @nonzero.retain(block => not file.blocks.has(block))
+      for n, bytes in file.contents.bytes.chunks(4096).list() {
+        if bytes.any(byte => byte != 0) { @nonzero.add(file.blocks[n]) }
+      }
+
       counts.increment((file.site, if was is none { "Added" } else { "Changed" }))
       counts.get_or_insert((file.site, "Written"), 0) += file.blocks.size
     }

@@ -16,3 +16,50 @@ test "updating one site reads no other site's blocks" {
   starts = Disk.read_at.calls[earlier..].map(call => call.args.at / block_size - 2)
   expect starts.filter(block => 0 <= block < 3) == [1]
 }
+
+// The customer gone.ie has had two passwords, and shares a file with stay.ie.
+fn pack_two_customers() {
+  for site in ["gone.ie", "stay.ie"] { Fs.files["sites/{site}/lib"] = copy "shared".bytes }
+  Fs.files["sites/gone.ie/diary"] = copy "old secret".bytes
+  pack.pack("sites", "v")
+  Fs.files["sites/gone.ie/diary"] = copy "new secret".bytes
+  _ = update("v", "sites", false)
+  _ = dedupe.dedupe("v", 8, 4096, false)
+}
+
+// Each file's name and bytes, without its padding.
+fn stored_texts() -> List<Text> {
+  opened = volume.open_to_read("v")
+  var found = List<Text>()
+  opened.catalog.each_file((site, file, span) => opened.read_file(file, span, bytes => {
+    found.push("{site.name}/{file.path}: {bytes.utf8_lossy()}")
+  }))
+
+  found
+}
+
+test "a stopped wipe harms no site that's listed, and one that succeeds outlasts a power cut" {
+  set_time_limit(120s)
+  pack_two_customers()
+  before = stored_texts()
+  (changes, is_power_cut, seed) = (each(0..=20), each(false, true), each(0..6))
+  Disk.garbles_torn_writes = true
+  if is_power_cut { Disk.power_loss_after = changes } else { Disk.failing_changes = [changes] }
+  var is_done = true
+  _ = remove("v", ["gone.ie"], true, false) catch io.Error(_) | UnfinishedWipe(_) {
+    is_done = false
+  }
+
+  if changes == 20 { expect is_done }  // So no change was left out.
+
+  Disk.failing_changes = []
+  if is_power_cut { Disk.restart(seed) }
+  if not is_done {
+    names: List<Text> = if stored_texts() == before { ["gone.ie"] } else { [] }
+    _ = remove("v", names, true, false)
+  }
+
+  Disk.restart(seed)
+  expect stored_texts() == ["stay.ie/lib: shared"]
+  for gone in ["secret", "gone.ie", "diary"] { expect not Fs.files["v"].contains(gone) }
+}
