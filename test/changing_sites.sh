@@ -1,5 +1,5 @@
 #!/bin/sh
-# Updates and removes real sites, and has sha256sum check the volume against their folders.
+# Updates, removes and wipes real sites, and has sha256sum check the volume against their folders.
 set -eu
 trap 'rm -rf volume before sites huge' EXIT
 
@@ -69,4 +69,18 @@ cmp volume before
 "$PROGRAM" remove volume "$odd" b.ie > report
 test "$(row b.ie)" = 'b.ie 0 0 10001 0 0 10733'
 rm -r "sites/$odd" sites/b.ie
+check
+
+# A wipe erases a customer's old and new passwords, and the names of sites that left earlier.
+mkdir sites/gone.ie
+for age in old new; do
+  echo "$age password" > "sites/gone.ie/$age.conf"
+  "$PROGRAM" update volume sites > report
+  rm "sites/gone.ie/$age.conf"
+done
+rmdir sites/gone.ie
+grep -q 'old password' volume
+"$PROGRAM" remove volume gone.ie --wipe > report
+grep -qx 'Wiped: *10,734 blocks' report  # b.ie's and the odd site's, two of which were reused
+if grep -qF -e password -e gone.ie -e old.conf -e part00 volume; then exit 1; fi
 check

@@ -1,5 +1,5 @@
 #!/bin/sh
-# Merges a volume of 100 sites, in 1.3 GiB. slow/thousand_sites.sh runs this with ten times as many.
+# Merges and wipes 100 sites, in 1.3 GiB. slow/thousand_sites.sh runs this with ten times as many.
 set -eu
 sites=${SITES:-100}
 
@@ -28,3 +28,17 @@ test "$saved" -eq $((blocks - listed))
 test "$saved" -gt $((blocks * 3 / 4))
 
 "$PROGRAM" dedupe volume | grep -q '^Total .* 0 B$'
+
+# No generated block is all zeros, so a wipe counts every free one.
+"$PROGRAM" remove volume --wipe --dry-run > dry_run
+grep -Eq '^Wiped: +[0-9]{1,3}(,[0-9]{3})+ blocks$' dry_run
+test "$(tr -d , < dry_run | awk '/^Wiped/ { print $2 }')" -eq "$free"
+
+site=$(head -n 1 before | sed 's/.*  //; s,/.*,,')
+grep -qF "$site" volume
+"$PROGRAM" remove volume "$site" --wipe | tr -d , > wiped
+test "$(awk '/^Wiped/ { print $2 }' wiped)" -eq "$(awk '/^Free/ { print $5 }' wiped)"
+if grep -qF "$site" volume; then exit 1; fi
+"$PROGRAM" remove volume --wipe --dry-run | grep -q '^Wiped: *0 blocks$'
+grep -vF "  $site/" before > others
+"$PROGRAM" sums volume | cmp - others
