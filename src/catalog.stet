@@ -202,6 +202,20 @@ pub spec fn blocks_in(listed: [Extent]) -> [Int] {
   blocks_in(listed[..listed.size - 1]) + range_list(last.first, last.first + last.count)
 }
 
+pub spec fn Extent.has(self, block: Int) -> Bool { @first <= block < @first + @count }
+
+pub proof fn extents_hold(listed: [Extent], block: Int) {
+  claim blocks_in(listed).has(block) == any extent in listed { extent.has(block) }
+
+  last = listed.last() else return
+  extents_hold(listed[..listed.size - 1], block)
+  prove if last.has(block) {
+    range_list(last.first, last.first + last.count)[block - last.first] == block
+  }
+
+  prove range_list(last.first, last.first + last.count).has(block) == last.has(block)
+}
+
 pub fn count_extents(blocks: [Block]) -> Size {
   claim result == extent_total([], blocks)
 

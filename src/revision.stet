@@ -30,14 +30,21 @@ pub fn revised(before: Catalog, requests: [Request], block_count: Size) -> Catal
     spares_other_sites(before, result, requests.map(request => request.name))
   }
 
+  claim if succeeds {
+    every site in result.sites { may_stay(site.name, requests) }
+  }
+
   given = Set.of(requests.map(request => request.name))
   var sites = before.split()
   sites.retain(stored => not given.has(stored.site.name))
   for request in requests {
+    invariant every stored in sites { may_stay(stored.site.name, requests) }
+
     if request.files is some(files) { sites.push(store(request.name, files, before.map)) }
   }
 
   sites.sort_by(stored => stored.site.name[..])
+  prove every stored in sites { may_stay(stored.site.name, requests) }
   catalog.join(sites, block_count) else fail volume.Fault.too_large
 }
 
@@ -47,6 +54,12 @@ pub spec fn spares_other_sites(before: Catalog, after: Catalog, names: [Text]) -
     names.has(site.name)
       or any m, same in after.sites { same == site and after.blocks_of(m) == before.blocks_of(n) }
   }
+}
+
+// Whether a site wasn't given, or was given with files.
+pub spec fn may_stay(name: Str, requests: [Request]) -> Bool {
+  (every request in requests { request.name != name })
+    or any request in requests { request.name == name and request.files is not none }
 }
 
 fn store(name: Str, files: [Incoming], old_map: [Block]) -> StoredSite {

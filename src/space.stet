@@ -1,6 +1,6 @@
 // Which blocks are free. A block is free if the map doesn't name it, so nothing can fall out of
 // step.
-import ./catalog { Block }
+import ./catalog { Block, Extent }
 
 // Says of each block whether a file uses it.
 pub fn usage(map: [Block], block_count: Size) -> List<Bool> {
@@ -24,12 +24,38 @@ pub fn count_free(map: [Block], block_count: Size) -> Size {
 }
 
 pub fn free_blocks(map: [Block], block_count: Size) -> List<Block> {
+  claim every block in result { block < block_count and is_free(map, block) }
+  claim every block in 0..block_count {
+    if is_free(map, block) { result.has(block) }
+  }
+
   var free = List<Block>()
   for block, is_used in usage(map, block_count) {
     if not is_used { free.push(Block(block)) }
   }
 
   free
+}
+
+pub fn free_extents(map: [Block], block_count: Size) -> List<Extent> {
+  claim every extent in result {
+    extent.count > 0
+      and extent.first + extent.count <= block_count
+      and every block in map { not extent.has(block) }
+  }
+
+  claim every block in 0..block_count {
+    map.has(block) or any extent in result { extent.has(block) }
+  }
+
+  found = catalog.extents(free_blocks(map, block_count))
+  prove every block: Int {
+    catalog.blocks_in(found).has(block) == any extent in found { extent.has(block) }
+  } by {
+    catalog.extents_hold(found, block)
+  }
+
+  found
 }
 
 pub spec fn free_total(map: [Block], block_count: Int) -> Int {

@@ -77,7 +77,14 @@ pub fn remove(image: Path, names: [Text], should_wipe: Bool, is_dry_run: Bool) -
     volume.open_to_edit never called and Volume.replace never called
   }
 
+  // It wipes just when it's asked to, and only once the sites are gone.
   claim if is_dry_run or not should_wipe { Volume.wipe never called }
+  claim if succeeds and should_wipe and not is_dry_run { Volume.wipe returned _ }
+  claim before Volume.wipe(target) {
+    every site in target.catalog.sites { not names.has(site.name) }
+  }
+
+  claim before Volume.replace(_, _, _) { Volume.wipe never called }
   claim never uses files except [
     files.read,
     io.File.lock,
@@ -125,6 +132,10 @@ fn carry_out(
   claim before Volume.replace(target, next, _) {
     revision.spares_other_sites(target.catalog, next, requests.map(request => request.name))
   } except [fill]
+
+  claim if succeeds and not is_dry_run {
+    every site in opened.catalog.sites { revision.may_stay(site.name, requests) }
+  }
 
   // The report is of the change from the volume's old catalog to the one that's saved.
   claim before Volume.replace(target, next, _) {

@@ -288,6 +288,8 @@ pub fn Volume.replace<E>(
 ) {
   proved require next.is_sound() and next.block_count >= @catalog.block_count
 
+  claim if succeeds { @catalog == old next }
+
   // It only writes where nothing is live, and never cuts off a block or the live catalog.
   claim never uses files except [Volume.write_unused, make_live, io.File.resize, fill]
   claim before io.File.resize(_, size) {
@@ -371,7 +373,39 @@ fn Volume.copy_catalog(self, beyond: Int) -> Header {
 // It skips nothing that reads as zeros, since an earlier wipe whose sync failed may have left zeros
 // that read back but aren't on the disk.
 pub fn Volume.wipe(self) {
-  for extent in catalog.extents(space.free_blocks(@catalog.map, @catalog.block_count)) {
+  // It only writes where nothing is live, and never cuts off a block or the live catalog.
+  claim never uses files except [Volume.write_unused, io.File.resize, io.File.sync]
+  claim before io.File.resize(_, size) { size == @header.catalog_end() }
+
+  // Every other byte after the headers is zeroed or cut off, and then synced.
+  claim before io.File.write_at(_, _, bytes) {
+    every byte in bytes { byte == 0 }
+  }
+
+  claim if succeeds {
+    every offset in first_block_at..@header.catalog_at {
+      was_written(offset) or @catalog.map.has((offset - first_block_at) / block_size)
+    }
+  }
+
+  claim if succeeds { io.File.resize returned _ }
+  claim if succeeds {
+    after io.File.write_at(_, _, _) returned _ { io.File.sync returned _ }
+  }
+
+  claim if succeeds {
+    after io.File.resize(_, _) returned _ { io.File.sync returned _ }
+  }
+
+  free = space.free_extents(@catalog.map, @catalog.block_count)
+  for n, extent in free {
+    invariant every done in free[..n] {
+      every offset in offset_of(done.first)
+          ..first_block_at + (done.first + done.count) * block_size {
+        was_written(offset)
+      }
+    }
+
     @write_zeros(offset_of(extent.first), offset_of(extent.first + extent.count))
   }
 
@@ -381,7 +415,25 @@ pub fn Volume.wipe(self) {
 }
 
 fn Volume.write_zeros(self, start: Offset, end: Offset) {
-  for at in start..end by zeros.size { @write_unused(at, zeros.first_items(end - at)) }
+  proved require @header.is_clear_of(start, end) and start >= first_block_at
+  proved require every block in @catalog.map { misses_block(block, start, end) }
+  claim before io.File.write_at(_, _, bytes) {
+    every byte in bytes { byte == 0 }
+  }
+
+  claim if succeeds {
+    every offset in start..end { was_written(offset) }
+  }
+
+  for at in start..end by zeros.size {
+    invariant every offset in start..min(at, end) { was_written(offset) }
+
+    @write_unused(at, zeros.first_items(end - at))
+  }
+}
+
+spec fn was_written(offset: Int) -> Bool {
+  any io.File.write_at(_, at, bytes) returned _ { at <= offset < at + bytes.size }
 }
 
 // Counts those of these blocks that hold anything but zeros.
