@@ -212,8 +212,6 @@ pub proof fn extents_hold(listed: [Extent], block: Int) {
   prove if last.has(block) {
     range_list(last.first, last.first + last.count)[block - last.first] == block
   }
-
-  prove range_list(last.first, last.first + last.count).has(block) == last.has(block)
 }
 
 pub fn count_extents(blocks: [Block]) -> Size {

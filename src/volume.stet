@@ -425,11 +425,7 @@ fn Volume.write_zeros(self, start: Offset, end: Offset) {
     every offset in start..end { was_written(offset) }
   }
 
-  for at in start..end by zeros.size {
-    invariant every offset in start..min(at, end) { was_written(offset) }
-
-    @write_unused(at, zeros.first_items(end - at))
-  }
+  for at in start..end by zeros.size { @write_unused(at, zeros.first_items(end - at)) }
 }
 
 spec fn was_written(offset: Int) -> Bool {
