@@ -5,7 +5,8 @@ An offline deduplicator for a simulated volume of hosted websites. It fingerprin
 into a run. It keeps the least fragmented copy, repoints the others where the saving is worth the
 extra extents, and reports what each site recovers. If the fingerprints don't fit in the memory
 allowance, it makes several passes over slices of the hash range, and gets the same result. Sites can
-be added, updated and removed, and new files go in the space that merges have freed.
+be added, updated and removed, and new files go in the space that merges have freed. What a departed
+customer leaves behind can be wiped.
 
 ## Try it
 
@@ -38,7 +39,8 @@ The report looks like this. The number of passes can vary, since each run has it
 | &emsp;`--dry-run` | Reports, but changes nothing |
 | `update VOLUME SITES` | Adds a site for each folder in SITES, or replaces its files. Unchanged files keep their blocks |
 | `remove VOLUME SITE...` | Removes sites |
-| &emsp;`--dry-run` | For either, reports but changes nothing. So `remove` can show what a site alone holds |
+| &emsp;`--wipe` | Also zeros every free block, and erases old records of names. No site need be named |
+| &emsp;`--dry-run` | For either command, reports but changes nothing. So `remove` can show what a site alone holds |
 | `generate VOLUME [--sites N] [--seed N]` | Makes up a volume. The default is 300 sites, in 3.8 GiB |
 | `pack VOLUME SITES` | Makes a volume from real files. Each folder in SITES is a site |
 | `status VOLUME` | Counts the used and free blocks |
@@ -56,6 +58,11 @@ blocks. What's written shares nothing until the next merge.
     Free blocks:  12 -> 8
     Extents:      9 -> 9
     All blocks:   21 -> 21
+
+Without `--wipe`, a removed site's bytes and names stay in the image. With it, the report gains a line
+such as `Wiped:        1,204 blocks`, which counts the free blocks that held anything but zeros. The
+data is only sure to be erased once the command has succeeded. If it's stopped after the sites are
+gone, finish it with `remove VOLUME --wipe`. It can't reach backups or snapshots of the image.
 
 It exits with 1 if a command fails, and with 2 for a wrong command line. NOTES.md has the finer rules.
 
@@ -76,6 +83,9 @@ size, and about 6% of one whose files each have a single block.
 Adding all 300 sites to an empty volume took 4.3 s and 64 MiB, where packing them took 3.3 to 4 s.
 Changing every file on the merged volume took 4.5 s and 89 MiB, changing none 1.8 s, and changing one
 site 0.06 s. An update opens each new file twice, so 300,000 tiny files took 4 s to pack's 2.2 s.
+
+Wiping the 3.1 GiB that a merge frees among 300 sites took 2.7 s and 48 MiB, and a dry run 0.8 s. A
+second wipe takes as long as the first, since it writes every free block again.
 
 ## What's proved
 
@@ -134,6 +144,17 @@ the merge, and leave the volume as it was.
   both sides. The counts of files, which site gets each block, and the printing are only tested.
 - **A dry run** never opens the volume for writing.
 
+### Wiping
+
+- **Nothing is missed.** A wipe that succeeds has written zeros over every free block and over the gap
+  before the live catalog, has cut the image off where that catalog ends, and has then synced it.
+  That this leaves no old names, and outlasts a power cut, is only tested.
+- **Nothing live is wiped.** It writes to no header, no block that's in use and no part of the live
+  catalog, and cuts none of them off.
+- **When.** `remove` wipes only with `--wipe`, and never in a dry run. A real run with `--wipe` can't
+  succeed without wiping. The wipe comes after any saving, and goes by a catalog that has none of the
+  named sites.
+
 ## What's only tested
 
 - That anything is shared. The scan finds every equal block at any allowance, even if fingerprints
@@ -145,10 +166,11 @@ the merge, and leave the volume as it was.
 - Which repointed files the report counts as whole, and which under runs.
 - That an updated site reads as its folder did, which files are kept, where the others are put, and
   that a removed site is gone. Drawn updates, removals and merges are checked against a plain model.
+- The count of wiped blocks, which is checked against that model too.
 - That an update reads no other site's blocks, skips the volume itself, and leaves the volume as it
   was if a file is unreadable or changes, the disk fills or the volume would reach 16 TiB.
-- A kill, a power cut or a failing disk at each step of a merge, an update or a removal, and commands
-  that run at once. A power cut may garble the write that's in progress.
+- A kill, a power cut or a failing disk at each step of a merge, an update, a removal or a wipe, and
+  commands that run at once. A power cut may garble the write that's in progress.
 - That `pack` stores each file's bytes, never replaces a file and keeps the volume private, and that
   `cat` and `sums` read them through the map.
 - A header reads back as it was saved. Its spare stands in for a damaged one, and a damaged catalog
@@ -163,4 +185,4 @@ a new map, `audit` to check that map, `steps` (with `ledger`) to check how it wa
 to count the saving. src/volume.stet describes the image file.
 
 src/update.stet has `update` and `remove`. They call `allocator` to place files, and `revision` for
-the new catalog and the report.
+the new catalog and the report. `Volume.wipe`, in src/volume.stet, does the wiping.
