@@ -89,68 +89,73 @@ second wipe takes as long as the first, since it writes every free block again.
 
 ## What's proved
 
+A volume's *catalog* lists its sites and files, and holds the *map* of which blocks each file uses. A
+*header* at the start of the image says which catalog is the current one.
+
+Two gaps apply to all of the rules below:
+
+- The proofs go by the program's own record of the current header and catalog, and so of which blocks
+  are in use. That the image agrees with this record is only tested. That covers finding the catalog,
+  making a new one current, and the order of writes and syncs that makes a change all or nothing.
+- Printing the reports, and the exit codes, are only tested.
+
+A rule that's marked *checked* is checked by the program on every run. What's proved is that the check
+is never skipped, and that whatever passes it keeps the rule. That it always passes is only tested.
+If it didn't, the command would stop, and the volume would read as before.
+
+**A dry run** of any command never opens the volume for writing. Only `dedupe`, `update` and `remove`
+write to a file, apart from making a new volume.
+
 ### Merging
 
-The planner only proposes a new block map. A rule that's marked *checked* is checked on every merge,
-before anything is saved. What's proved is that the check is never skipped, and that a map which
-passes it keeps the rule. That the planner's maps pass is only tested. One that didn't would stop
-the merge, and leave the volume as it was.
-
-- **Bytes decide.** The scan gives two blocks the same *label* only if they hold the same bytes in
-  the image. This is proved from the reads onward, whatever the fingerprints are. It supposes that
-  the disk gives the same bytes each time that they're read.
+- **Bytes decide.** The scan takes two blocks to be equal only if they hold the same bytes in the
+  image, whatever their fingerprints are. This supposes that the disk gives the same bytes each time
+  that they're read.
 - **Files read the same** (checked). In a saved map, every part of every file points at a block that
   was in use, and that holds the same bytes as its old one. A merge never writes to a block or cuts
-  one off, and only `update` and `remove` also write to a file, except to make a volume.
+  one off.
 - **Whole files** (checked). A file is repointed whole only at a file of the same size, with the same
   bytes.
 - **The minimum** (checked). Every other change to the map is a run of the minimum or more, which
   lies in one file and matches another stretch of one file. So outside such matches, a file ends up
   with its own blocks, or with those of an identical file.
-- **Extents** (checked). Each run frees a block, and half the minimum for each extent that it adds to
-  the volume, in all copies of its file. It's weighed alone, after the identical files and the
-  earlier runs, so their savings don't count. The merge as a whole also frees half the minimum for
-  each extent that it adds. The counts of extents and of free blocks are proved exact.
-- **A second merge.** A map is saved only if planning again from it, with the same minimum and the
-  same labels, would change nothing, and a merge saves nothing when it starts from such a map. A
-  real second merge scans again, and numbers its labels differently. That it finds the same equal
-  blocks, and that their numbers don't matter, is only tested. So is that planning comes to an end.
-- **The saving.** The sites' savings add up to the rise in free blocks, and none is negative. A merge
-  that saves a map reports on the change from the old map to that one. Unless it's a dry run, one
-  that succeeds without saving reports no change. Which site gets each block, and the printing, are
-  only tested.
-- **Saving a map.** The catalog that's made for saving decodes to the same files, with the new map.
-  Saving it leaves the live catalog whole, and the live header too until a new one has been synced.
-  Writing it to the image and finding it again are only tested, as is the mending of the headers
-  when a merge starts. Decoding a catalog never panics, whatever its bytes are.
+- **Extents** (checked). Each run frees at least one block. It also frees half the minimum for each
+  extent that it adds, counting all copies of its file. What identical files and other runs save
+  doesn't count toward that. The merge as a whole also frees half the minimum for each extent that it
+  adds. The counts of extents and of free blocks are exact.
+- **A second merge** with the same minimum changes nothing, if it's given the first one's scan. A real
+  second merge scans again, and that this makes no difference is only tested. So is that a merge
+  comes to an end.
+- **The saving.** The sites' savings add up to the rise in free blocks, and none is negative. The
+  report is of the change from the old map to the saved one. If a real run succeeds and saves nothing,
+  it reports no change. Which site gets each block is only tested.
+- **Saving a map.** The new catalog decodes to the same files, with the new map. Saving it leaves the
+  current catalog whole, and the current header too until a new one has been synced. Mending a damaged
+  header is only tested. Decoding a catalog never panics, whatever its bytes are.
 - **Runs.** A match is extended until it can't be made longer at either end, without leaving its
   files or overlapping itself.
-- **Memory.** A merge makes one table, with the allowance that was asked for. Its slots always fit in
-  that, and adding a fingerprint never allocates, even when the table is full.
-- **A dry run** never opens the volume for writing.
+- **Memory.** A merge makes one fingerprint table, which fits in the allowance that was asked for.
+  Adding a fingerprint takes no more memory, even when the table is full.
 
 ### Updating and removing
 
 - **Other sites.** In the catalog that's saved, every site that wasn't given has the same files as
   before, on the same blocks.
-- **Nothing live is overwritten** (checked on every write). Apart from the headers, no write touches
-  a block that's in use or the live catalog, and neither is ever cut off. A volume never loses blocks.
-  The order of the writes and syncs, which makes a change all or nothing, is only tested.
+- **Nothing in use is overwritten** (checked). Apart from saving a header, no write touches a block
+  that's in use or the current catalog, and neither is ever cut off. A volume never loses blocks.
 - **Saving.** Each catalog that gets a header decodes to the old sites and map, or to the new ones.
-  Writing it to the image, and that the new one ends up live, are only tested.
-- **The totals** (checked before anything is saved). The rise in free blocks equals Freed, less
-  Written, plus the rise in all blocks. The report is of the change from the old catalog to the one
-  that's saved. Unless it's a dry run, a command that succeeds without saving has the same catalog on
-  both sides. The counts of files, which site gets each block, and the printing are only tested.
-- **A dry run** never opens the volume for writing.
+- **The totals** (checked). The rise in free blocks equals Freed, less Written, plus the rise in all
+  blocks. The report is of the change from the old catalog to the saved one. If a real run succeeds
+  and saves nothing, the catalog had no change to save. The counts of files, and which site gets each
+  block, are only tested.
 
 ### Wiping
 
-- **Nothing is missed.** A wipe that succeeds has written zeros over every free block and over the gap
-  before the live catalog, has cut the image off where that catalog ends, and has then synced it.
-  That this leaves no old names, and outlasts a power cut, is only tested.
-- **Nothing live is wiped.** It writes to no header, no block that's in use and no part of the live
-  catalog, and cuts none of them off.
+- **Nothing is missed.** A wipe that succeeds has written zeros over every free block, and over the gap
+  before the current catalog. It has cut the image off where that catalog ends, and has then synced
+  it. That this leaves no old names, and outlasts a power cut, is only tested.
+- **Nothing in use is wiped.** A wipe doesn't overwrite or cut off a header, a block that's in use or
+  the current catalog. This relies on the removal having reached the image first, which is only tested.
 - **When.** `remove` wipes only with `--wipe`, and never in a dry run. A real run with `--wipe` can't
   succeed without wiping. The wipe comes after any saving, and goes by a catalog that has none of the
   named sites.
