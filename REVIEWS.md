@@ -92,3 +92,80 @@ the image agrees with it. In a scratch copy, I made a removal save the old heade
 one. `stet prove` still passed, and `remove --wipe` reported success and destroyed the volume. The
 committed code has no such slip, but README.md called "Nothing live is wiped" proved without that
 limit.
+
+## 2027-01-07, second review, at 134d08e
+
+Two more bugs, and the first loses data without a warning. The code hasn't changed since the review
+above, so its three bugs still stand.
+
+### Bugs
+
+**1. A folder that's renamed during `update` or `pack` is silently left out.** A customer can do this
+at any time, and so can a deploy script. The large cache folder only makes the moment easy to hit.
+
+    mkdir -p s/a.ie/album s/a.ie/cache; echo precious > s/a.ie/album/1.jpg
+    (cd s/a.ie/cache; seq 200000 | xargs touch)
+    runmerge pack v s
+    runmerge update v s & sleep 0.1
+    mv s/a.ie/album s/a.ie/album-2026; wait $!
+    runmerge list v | grep jpg
+
+- Right: the photo is on the volume under one name or the other, or the command exits with 1 and the
+  volume is as before. By rule 10 a site "reads exactly as its folder did", and this folder always had
+  the photo. `tar` warns and exits with 1 in the same race.
+- Seen, six times of six: exit 0 and nothing on standard error. The photo is under neither name, and
+  its block is freed. The report counts it as Removed, as if the customer had deleted it. It comes
+  back only if another update is run while the folder still has it.
+- `pack` in that race also exits with 0 and leaves the photo out, and it has no report to show that.
+- A whole site can go. With 300 sites of 500 files, I renamed one site's folder 0.15 s into an update.
+  In two tries of five it exited with 0, and the site had lost all 500 files. The others exited with 1.
+
+**2. A worthwhile run is missed where it spans two shorter matches.** This only costs space.
+
+    mkdir -p s/a.ie s/b.ie s/c.ie
+    head -c 32K /dev/urandom > x; head -c 32K /dev/urandom > y
+    (cat x; head -c 4K /dev/urandom; cat y) > s/a.ie/f
+    cat x y > s/b.ie/f
+    (tail -c 28K x; head -c 28K y) > s/c.ie/f
+    runmerge pack v s; runmerge dedupe v
+
+- Right: 30 blocks freed. All 14 of c.ie's blocks are one run of b.ie's file, the minimum is 8, and
+  sharing them adds one extent. No other file uses them, no longer match holds them, and nothing is
+  kept in 64 places. So none of the reasons that NOTES.md gives for missing a run applies.
+- Seen: 16 blocks freed, and none of c.ie's. A second merge frees nothing more. If a.ie is named z.ie,
+  the same files free 30.
+- A larger example at `--min-run 256` missed 2 MiB. But it's rare: a search for missed runs found one
+  such case in 2,500 small random volumes.
+
+### For the owner to decide
+
+I tried each of these, with a limit on file size or an injected error in place of a bad disk.
+
+- **A full disk can stop an erasure.** `remove --wipe` may need room for a new catalog first. If the
+  image can't grow, it exits with 1 and the site stays.
+- **So can one unreadable free block.** A read error there fails `remove --wipe` before anything is
+  removed or wiped, though the block was only going to be overwritten. The message is just "the system
+  reported an error".
+- **One customer can fail every site's update.** A sparse file of 200 GiB, which takes no room in
+  their folder, is written out in full until there's no room. The message names only the volume.
+- **A folder that's moved and linked back loses its files.** `update` says that it skipped the link,
+  removes all that was under it from the volume, and succeeds.
+- **"The disk is full" doesn't always mean that nothing changed,** as NOTES.md says that it does. At an
+  update's last write or last two syncs, it exits with 1 and the volume reads as updated. These steps
+  add nothing to the image, so it would take a file system that needs room to overwrite.
+
+### Tried, with nothing wrong
+
+- Five kinds of error, and a signal, at each open, listing, stat, read, write, sync, cut and lock of
+  `update`, `dedupe`, `remove`, `remove --wipe`, `pack`, `sums` and `cat`. An existing volume always read
+  as before or as after. `pack` can leave its file behind if an error comes just as it creates it.
+- About 9,800 updates, merges, removals and wipes on one volume, four at a time, of which over a third
+  were killed. After each, every site was one whole version of itself, or absent.
+- Volumes that were made and merged by three earlier releases, and then wiped, updated and merged.
+- 19 shapes of content at up to 1 GiB and four minimums, such as archives of other files, drifting
+  databases and rotated files. No merge took over a second.
+- 2,500 random volumes, at allowances down to 24 bytes, against a search of every possible run.
+- 100,000 sites, with 60,000 removed and wiped in one command. `status`, `update`, `remove`, `list` and
+  `sums` on a hand-made sparse volume of 8 TiB, nearly all free. About 30 odd command lines.
+
+I didn't try a real power cut, a disk that's really full, or a merge or a wipe of much over 1 GiB.
