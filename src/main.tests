@@ -647,13 +647,13 @@ test "a file that can't be read, or a full disk, leaves the volume as it was" wi
   with_merged_sites(() => {
     write_files("new", new_files())
     sums = run_command("sums v")
-    for name in ["new/a.ie/index", "new/d.ie/db"] {
+    for name in ["new/a.ie/index", "new/d.ie/db", "new/d.ie"] {
       set_mode(name, 0)
       for options in ["", " --dry-run"] {
         expect run_command("update v new{options}") == failure("\"{name}\": access is denied")
       }
 
-      set_mode(name, 0o600)
+      set_mode(name, 0o700)
     }
 
     scenarios.main_host().edit_disk(disk => disk.free_bytes = 10_000)

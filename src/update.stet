@@ -3,8 +3,8 @@ import io
 import ./allocator { Allocator }
 import ./catalog { Block, Extent, File, FileSize, PlacedFile, block_size }
 import ./dedupe { dry_run_line }
-import ./pack
 import ./revision { Fate, Incoming, Request }
+import ./sources
 import ./space
 import ./volume { Volume, blocks_per_read }
 
@@ -20,7 +20,7 @@ data Pending { name: Text, seen: io.Stat, extent: Extent }
 // Each folder in `top` adds or replaces a site. Returns the report.
 pub fn update(image: Path, top: Path, is_dry_run: Bool) -> Text {
   claim before Volume.replace(target, next, _) {
-    last pack.list_sites(_, _) returned given
+    last sources.list_sites(_, _) returned given
       and revision.spares_other_sites(target.catalog, next, given.keys())
   }
 
@@ -34,7 +34,7 @@ pub fn update(image: Path, top: Path, is_dry_run: Bool) -> Text {
   folder = io.Folder.open_to_read(top)
   var room = Allocator.new(opened.catalog.map, opened.catalog.block_count)
   var requests = List<Request>(), pending = List<Pending>()
-  listed = pack.list_sites(folder, opened.stat())
+  listed = sources.list_sites(folder, opened.stat())
   stored = stored_files(opened.catalog, listed)
   for site, paths in listed {
     invariant every request in requests { listed.has(request.name) }
@@ -42,7 +42,7 @@ pub fn update(image: Path, top: Path, is_dry_run: Bool) -> Text {
     var files = List<Incoming>()
     for path in paths {
       name = "{site}/{path}"
-      source = folder.open(name)
+      source = sources.open(folder, name)
       seen = source.stat()
       file = File { path, size: FileSize.of(seen.size) else fail volume.Fault.too_large }
       was = stored.get(name)
@@ -181,7 +181,7 @@ fn has_same_bytes(opened: Volume, stored: PlacedFile, source: io.File, seen: io.
 }
 
 fn Pending.copy_from(self, folder: io.Folder, write: fn(Block, [u8]) fails io.Error) {
-  source = folder.open(@name)
+  source = sources.open(folder, @name)
   for done in 0..Int(@extent.count) by blocks_per_read {
     write(Block(@extent.first + done), read_piece(source, @seen, done))
   }

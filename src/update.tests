@@ -1,4 +1,5 @@
 import system { FakeDisk }
+import ./pack
 
 with Fs, Disk, FileInfo, FileControl = FakeDisk.new()
 
