@@ -797,3 +797,38 @@ test "a wipe that fails after the removal says how to finish it" with scenarios 
     expect not image_has("zzz") and not image_has("b.ie")
   })
 }
+
+fn move(from: Str, to: Str) {
+  scenarios.main_host().edit_disk(disk => {
+    with Fs, Disk, FileInfo, FileControl = edit disk {
+      expect Fs.rename(:path(system.any_path(from)), :path(system.any_path(to))) is :done
+    }
+  })
+}
+
+// Runs a command, and makes a change just before one of its file operations. There's a run for
+// each.
+fn run_with_change(command: Str, change: concurrent fn()) -> CommandResult {
+  operation = each(1..=100)
+  (done, changed) =
+    sim.pause_at_file_operation(operation, 1m, () => run_command(command), _ => change())
+  if operation == 100 { expect changed is none }  // So no operation was left out.
+  done
+}
+
+test "a folder that's renamed at any point is stored, or is named in a failure" with scenarios {
+  set_time_limit(120s)
+  (command, image) = each(("update", "v"), ("pack", "w"))
+  (from, to) = ("a.ie/archive/album", each("a.ie/archive/album-2026", "a.ie/cache/album"))
+  photo = "{from}/1.jpg"
+  with_volume([(photo[..], "precious"), ("a.ie/cache/page", "")], () => {
+    packed = read_file_bytes("v")
+    done = run_with_change("{command} {image} sites", () => move("sites/{from}", "sites/{to}"))
+    if done.exit_code == 0 {
+      expect [from, to].count(at => run_command("cat {image} {at}/1.jpg").stdout == "precious") == 1
+    } else {
+      expect done.exit_code == 1 and done.stderr.contains("sites/{from}")
+      expect read_file_bytes("v") == packed and read_file_bytes("w") is none
+    }
+  })
+}
