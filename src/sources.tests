@@ -1,0 +1,160 @@
+import file_details
+import random { Rng }
+import system { At, FakeDisk }
+import ./pack { pack }
+import ./update
+import ./volume
+
+with Fs, Disk, FileInfo, FileControl = FakeDisk.new()
+
+// Makes a chain of folders, with files and short branches off it. The names are long, so that the
+// paths soon outgrow what the system takes in one call. Returns the files' names.
+fn make_deep_site(depth: Size, seed: Int) -> List<Text> {
+  var rng = random.new(seed), names = List<Text>(), path = "a.ie"
+  top = io.Folder.open_or_create("sites")
+  top.make_folders(path)
+  var folder = top.subfolder(path)
+  for level in 0..depth {
+    for name in ["a", "b/f", "z"] {
+      if level < depth - 1 and rng.chance(0.7) { continue }
+      if name == "b/f" { folder.make_folders("b", durable: false) }
+      folder.save(name, "{level}", durable: false)
+      names.push("{path}/{name}")
+    }
+
+    next = ["d", "é"][rng.below(2)].repeat(rng.between(60, 120))
+    folder.make_folders(next, durable: false)
+    folder = folder.subfolder(next)
+    path.add("/{next}")
+  }
+
+  names.sorted()
+}
+
+fn stored_names() -> List<Text> {
+  var names = List<Text>()
+  volume.open_to_read("v").catalog
+    .each_file((site, file, _) => names.push("{site.name}/{file.path}"))
+  names
+}
+
+fn count_lookups() -> Int {
+  Disk.open.calls.size
+    + Disk.open_above.calls.size
+    + Fs.stat_path.calls.size
+    + FileInfo.stat.calls.size
+}
+
+test "the calls for each file and folder stay few, however deep it lies" {
+  (depth, seed) = (each(10, 100), each(0..3))
+  io.make_folders("sites")
+  is_update = each(false, true)
+  if is_update { pack("sites", "v") }
+  names = make_deep_site(depth, seed)
+  earlier = count_lookups()
+  if is_update { _ = update.update("v", "sites", false) } else { pack("sites", "v") }
+  expect count_lookups() - earlier <= 20 * (depth + names.size)
+  expect stored_names() == names
+}
+
+// These have the same size and date, so only their bytes tell them apart.
+const moving_files: List<Text> = ["a/a/a", "a/a/f", "a/b/a", "a/b/f", "b/a/a", "b/a/f", "b/c/f"]
+
+// Someone who may move something each time that a folder is listed or a name is looked up.
+type Customer {
+  rng: Rng,
+  chance: F64,
+  moves_left: Int,
+  files: List<Text> = moving_files,
+  folders: List<Text> = ["a", "a/a", "a/b", "b", "b/a", "b/c"],
+}
+
+// Moves a file or a folder to a drawn place in some site, and swaps it with what's there. A site's
+// own folder is renamed instead. The folders' dates are put back, as rsync does.
+fn Customer.act(edit self) {
+  if @moves_left == 0 or not @rng.chance(@chance) { return }
+  all = @files + @folders
+  from = all[@rng.below(all.size)]
+  into = if from.has('/') { @folders[@rng.below(@folders.size)] + "/" } else { "" }
+  to = into + ["a", "b", "c", "f"][@rng.below(4)]
+  if is_within(to, from) or is_within(from, to) { return }
+  @moves_left -= 1
+  @move(from, "aside")
+  if all.has(to) { @move(to, from) }
+  @move("aside", to)
+  @put_dates_back()
+}
+
+fn Customer.put_dates_back(self) {
+  {
+    top = io.Folder.open_to_edit("sites")
+    for folder in @folders + [""] {
+      file_details.set_metadata(top, folder, modified: system.FileTime.from_seconds(0))
+    }
+  } catch e {
+    panic("{e}")
+  }
+}
+
+fn is_within(name: Str, folder: Str) -> Bool { "{name}/".starts_with("{folder}/") }
+
+fn Customer.move(edit self, from: Str, to: Str) {
+  expect Fs.rename(:path(system.any_path("sites/" + from)), :path(system.any_path("sites/" + to)))
+    is :done
+  @files = @files.map(name => renamed(name, from, to))
+  @folders = @folders.map(name => renamed(name, from, to))
+}
+
+fn renamed(name: Str, from: Str, to: Str) -> Text {
+  if is_within(name, from) { to + name[from.size..] } else { name }
+}
+
+Customer is Fs {
+  forward begin, read, write, prefetch, mkdir, mkdir_above, rename, remove
+
+  fn list(edit self, at: At) -> Fs.list {
+    @act()
+    Fs.list(at)
+  }
+
+  fn list_with_stat(edit self, at: At) -> Fs.list_with_stat {
+    @act()
+    Fs.list_with_stat(at)
+  }
+
+  fn stat_path(edit self, at: At) -> Fs.stat_path {
+    @act()
+    Fs.stat_path(at)
+  }
+}
+
+fn stored_texts(image: Path) -> List<Text> {
+  opened = volume.open_to_read(image)
+  var texts = List<Text>()
+  opened.catalog.each_file((_, file, span) => {
+    opened.read_file(file, span, bytes => texts.push(bytes.utf8_lossy()))
+  })
+
+  texts
+}
+
+test "however files and folders move, a command that succeeds has stored every file" (seed: u32) {
+  (is_update, moves, chance) = (each(false, true), each(1, 2, 100), each(0.05, 0.3))
+  for name in moving_files { Fs.files["sites/{name}"] = copy name.bytes }
+  if is_update {
+    Fs.files["earlier/a/a/a"] = copy "a/a/f".bytes
+    pack("earlier", "v")
+  }
+
+  customer = Customer { rng: random.new(seed), chance, moves_left: moves }
+  customer.put_dates_back()
+  with Fs = take customer {
+    if is_update { _ = update.update("v", "sites", false) } else { pack("sites", "v") }
+  } catch e {
+    expect "{e}".contains("\"sites")
+    if is_update { expect stored_texts("v") == ["a/a/f"] } else { expect not Fs.files.has("v") }
+    return
+  }
+
+  expect Set.of(stored_texts("v")).has_all(Set.of(moving_files))
+}
