@@ -9,6 +9,7 @@ import ./inspect
 import ./matches { MinRun }
 import ./pack
 import ./sample
+import ./sources
 import ./update
 import ./volume
 
@@ -21,6 +22,9 @@ claim never uses files except [
   update.update,
   update.remove,
 ]
+
+// No command opens a site's file without making sure that it's the one that was listed.
+claim never uses io.Folder.open except [sources.open]
 
 // Finds repeated runs of blocks in a simulated hosting volume, and shares them.
 type Command =
@@ -121,6 +125,9 @@ fn main() -> u8 {
       io.Error(failure) => "{failure}"
       volume.Fault(fault) => "the volume can't be used: {fault.message}"
       inspect.NoSuchFile(missing) => "the volume has no file {missing.name}"
+      sources.FolderChanged(changed) =>
+        "the folder \"{changed.folder}\" has changed since it was listed: "
+          + "\"{changed.file}\" was moved, removed or replaced"
       update.NoSuchSites(missing) => "the volume has no site {missing.names.join(" or ")}"
       update.UnfinishedWipe(stopped) =>
         "{stopped.cause}, so the wipe didn't finish. Any sites that you named are removed. "

@@ -816,6 +816,13 @@ fn run_with_change(command: Str, change: concurrent fn()) -> CommandResult {
   done
 }
 
+fn moved_failure(folder: Str, file: Str) -> CommandResult {
+  failure(
+    "the folder \"{folder}\" has changed since it was listed: "
+      + "\"{file}\" was moved, removed or replaced"
+  )
+}
+
 test "a folder that's renamed at any point is stored, or is named in a failure" with scenarios {
   set_time_limit(120s)
   (command, image) = each(("update", "v"), ("pack", "w"))
@@ -827,8 +834,29 @@ test "a folder that's renamed at any point is stored, or is named in a failure" 
     if done.exit_code == 0 {
       expect [from, to].count(at => run_command("cat {image} {at}/1.jpg").stdout == "precious") == 1
     } else {
-      expect done.exit_code == 1 and done.stderr.contains("sites/{from}")
+      expect done == moved_failure("sites/{from}", "sites/{photo}")
       expect read_file_bytes("v") == packed and read_file_bytes("w") is none
     }
+  })
+}
+
+test "a site that's renamed at any point is stored, or is named in a failure" with scenarios {
+  set_time_limit(120s)
+  with_volume([("a.ie/album/1.jpg", "precious")], () => {
+    done = run_with_change("update v sites", () => move("sites/a.ie", "sites/z.ie"))
+    if done.exit_code != 0 {
+      expect done == moved_failure("sites/a.ie", "sites/a.ie/album/1.jpg")
+    }
+
+    expect_contents([("a.ie/album/1.jpg", "precious")])
+  })
+}
+
+test "a file that's added at any point fails nothing, even beside the volume" with scenarios {
+  set_time_limit(120s)
+  command = each("update sites/a.ie/v sites", "pack sites/a.ie/w sites")
+  with_volume([("a.ie/f", "one")], () => {
+    move("v", "sites/a.ie/v")
+    expect run_with_change(command, () => write_file("sites/a.ie/new", "two")).exit_code == 0
   })
 }

@@ -12,10 +12,11 @@ pub fn pack(top: Path, image: Path) {
   listed = sources.list_sites(folder, none)
   volume.create(image, add => {
     var sites = List<Site>(), block_count = 0
-    for name, paths in listed {
+    for name, given in listed {
       var files = List<File>()
-      for path in paths {
-        file = File { path, size: copy_padded(sources.open(folder, "{name}/{path}"), add) }
+      for each in given {
+        (source, _) = sources.open(folder, "{name}/{each.path}", each.identity)
+        file = File { path: each.path, size: copy_padded(source, add) }
         block_count += file.block_count()
         if block_count > max_blocks { fail volume.Fault.too_large }
         files.push(file)

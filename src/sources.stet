@@ -1,28 +1,53 @@
-// Lists and opens the files that `pack` and `update` store.
+// Lists and opens the files that `pack` and `update` store, while their owners may be moving them.
+//
+// Every folder is listed, and then looked at again. If none has changed, the listing is of a single
+// moment between the two passes, so it has every file that's there throughout. A name is then only
+// opened if it still leads to the file that was listed.
+import file_details
 import io
 import printf
-import system { FileKind }
+import system { FileKind, FileTime }
 
 // The system takes a path of up to 4 KiB in one call. A longer one costs several for each name.
 const max_path_bytes = 4000
 
+// A change that's over by the next listing, such as one upload, needn't fail the command.
+const max_listings = 3
+
 // Which file this is, under any name.
-data Identity { device: Int, inode: Int }
+pub type Identity { device: Int, inode: Int }
+
+pub data ListedFile { path: Text, identity: Identity }
+
+// A listed file is no longer where it was. It may have moved to a name that won't be stored.
+pub data FolderChanged { folder: Text, file: Text }
 
 data Entry { name: Text, kind: FileKind, identity: Identity }
 
+// How a folder was just before it was listed. Unlike its date, `changed` can't be put back.
+data Stamp { identity: Identity, changed: FileTime }
+
+// The names show a change that came within one tick of the disk's clock, which the stamp doesn't.
+data ListedFolder { path: Text, stamp: Stamp, names: List<Text> }
+
 fn identity_of(stat: io.Stat) -> Identity { Identity { device: stat.device, inode: stat.inode } }
 
-// Returns the paths of each site's files, with the sites in order of name.
-pub fn list_sites(top: io.Folder, image: io.Stat?) -> Map<Text, List<Text>> {
-  var entries = list_entries(top), sites = Map<Text, List<Text>>()
+fn stamp_of(folder: io.Folder) -> Stamp {
+  found = file_details.metadata_of(folder)
+  Stamp { identity: Identity { device: found.device, inode: found.inode }, changed: found.changed }
+}
+
+// Returns each site's files, with the sites in order of name.
+pub fn list_sites(top: io.Folder, image: io.Stat?) -> Map<Text, List<ListedFile>> {
+  var entries = list_until_steady(top), sites = Map<Text, List<ListedFile>>()
   entries.sort_by(entry => entry.name[..])
   for entry in entries {
     match (entry.kind, entry.name.cut('/')) {
       (:folder, _) => _ = sites.get_or_insert(entry.name, [])
       (:file, _) if image is some(own) and entry.identity == identity_of(own) =>
         warn_skipped(entry.name, "it's the volume itself")
-      (:file, (site, some(path))) => sites.get_or_insert(site, []).push(path)
+      (:file, (site, some(path))) =>
+        sites.get_or_insert(site, []).push(ListedFile { path, identity: entry.identity })
       (:file, _) => warn_skipped(entry.name, "it isn't in a site's folder")
       else => warn_skipped(entry.name, "it isn't a regular file")
     }
@@ -35,11 +60,23 @@ fn warn_skipped(name: Str, reason: Str) {
   io.print_error("runmerge: skipped {printf.replace_control_chars(name)}: {reason}")
 }
 
-// Returns all that's below `top`, except for the folders inside a site.
+fn list_until_steady(top: io.Folder) -> List<Entry> {
+  for _ in 1..max_listings {
+    return list_entries(top) catch io.Error { reason: :changed, .. } { continue }
+  }
+
+  list_entries(top)
+}
+
+// Returns all that's below `top`, except for the folders inside a site. If a folder changes
+// meanwhile, it fails with that folder's name.
 fn list_entries(top: io.Folder) -> List<Entry> {
-  var entries = List<Entry>(), waiting: List<Text> = [""], cursor = Cursor { top }
+  var entries = List<Entry>(), folders = List<ListedFolder>()
+  var waiting: List<Text> = [""], cursor = Cursor { top }
   while waiting.pop() is some(path) {
-    for entry in cursor.visit(path, folder => folder.list()) {
+    (stamp, found) = cursor.visit(path, folder => (stamp_of(folder), folder.list()))
+    folders.push(ListedFolder { path, stamp, names: found.map(entry => entry.name) })
+    for entry in found {
       name = if path == "" { entry.name } else { "{path}/{entry.name}" }
       is_folder = entry.stat.kind == :folder
       if is_folder { waiting.push(name) }
@@ -47,6 +84,14 @@ fn list_entries(top: io.Folder) -> List<Entry> {
         entries.push(Entry { name, kind: entry.stat.kind, identity: identity_of(entry.stat) })
       }
     }
+  }
+
+  for listed in folders {
+    is_same = cursor.visit(listed.path, folder => {
+      folder.list_names() == listed.names and stamp_of(folder) == listed.stamp
+    })
+
+    if not is_same { fail top.error(listed.path, :changed) }
   }
 
   entries
@@ -57,20 +102,56 @@ type Cursor { top: read io.Folder, path: Text = "", folder: io.Folder? = none }
 
 fn Cursor.visit<T: Owned>(edit self, path: Str, use: fn(io.Folder) -> T fails io.Error) -> T {
   if path == "" { return use(@top) }
-  next = if @folder is some(above) and path.strip_prefix("{@path}/") is some(below) {
-    reach(above, below, (folder, rest) => folder.subfolder(rest))
-  } else {
-    reach(@top, path, (folder, rest) => folder.subfolder(rest))
-  }
+  {
+    next = if @folder is some(above) and path.strip_prefix("{@path}/") is some(below) {
+      reach(above, below, (folder, rest) => folder.subfolder(rest))
+    } else {
+      reach(@top, path, (folder, rest) => folder.subfolder(rest))
+    }
 
-  found = use(next)
-  (@path, @folder) = (path, next)
-  found
+    found = use(next)
+    (@path, @folder) = (path, next)
+    found
+  } catch e {
+    fail if is_gone(e) { @top.error(blame(@top, path), :changed) } else { e }
+  }
 }
 
-// Opens the file that's named as SITE/PATH.
-pub fn open(top: io.Folder, name: Str) -> io.File {
-  reach(top, name, (folder, rest) => folder.open(rest))
+// Opens the listed file that's named as SITE/PATH, and returns it with how it is now.
+pub fn open(top: io.Folder, name: Str, identity: Identity) -> (io.File, io.Stat) {
+  claim if succeeds { identity_of(result.1) == identity }
+
+  file = reach(top, name, (folder, rest) => folder.open(rest)) catch e {
+    if is_gone(e) { fail folder_changed(top, name) }
+    fail e
+  }
+
+  seen = file.stat()
+  if identity_of(seen) != identity { fail folder_changed(top, name) }
+  (file, seen)
+}
+
+// Whether a name that was listed now leads nowhere, or to something of another kind.
+fn is_gone(failure: io.Error) -> Bool {
+  failure.reason is :missing | :not_folder | :link | :is_folder | :not_file
+}
+
+fn folder_changed(top: io.Folder, name: Str) -> FolderChanged {
+  FolderChanged { folder: top.name_of(blame(top, name.cut_last('/').0)), file: top.name_of(name) }
+}
+
+// Returns the outermost folder on this path that's gone, or else the path itself.
+fn blame(top: io.Folder, path: Str) -> Text {
+  var blamed = path
+  while blamed.cut_last('/') is (above, some(_)) and look_up(top, above) is none { blamed = above }
+  blamed
+}
+
+fn look_up(top: io.Folder, name: Str) -> io.Stat? {
+  reach(top, name, (folder, rest) => folder.stat(rest)) catch e {
+    if not is_gone(e) { fail e }
+    none
+  }
 }
 
 // Calls `use` with a folder on the way to `name`, and a path from there that's short enough.

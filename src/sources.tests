@@ -1,6 +1,7 @@
 import file_details
 import random { Rng }
 import system { At, FakeDisk }
+import unix
 import ./pack { pack }
 import ./update
 import ./volume
@@ -157,4 +158,41 @@ test "however files and folders move, a command that succeeds has stored every f
   }
 
   expect Set.of(stored_texts("v")).has_all(Set.of(moving_files))
+}
+
+// A disk whose clock is too coarse to show any change.
+data StoppedClock {}
+
+StoppedClock is unix.FileInfo {
+  forward stat, id_of, open_parent, read_folder, read_names, read_link_in, disk_space, get_attribute
+  forward read_attributes, check_access, has_writer_in, real_path_of, take_cause, forget_causes
+  forward are_new_files_private
+
+  fn stat_of(self, f: system.OpenFile) -> unix.FileInfo.stat_of {
+    match FileInfo.stat_of(f) {
+      :ok(found) => :ok(unix.Metadata { ..found, changed: FileTime.from_seconds(0) })
+      :failed(reason) => :failed(reason)
+    }
+  }
+}
+
+test "a move is seen even if it comes within one tick of the disk's clock" (seed: u32) {
+  for name in moving_files { Fs.files["sites/{name}"] = copy name.bytes }
+  with FileInfo = StoppedClock {},
+      Fs = Customer { rng: random.new(seed), chance: 0.3, moves_left: 1 } {
+    pack("sites", "v")
+  } catch FolderChanged(_) {
+    return
+  }
+
+  expect stored_texts("v").sorted() == moving_files
+}
+
+test "if the folders never stay still, the listing names one and gives up" {
+  for name in moving_files { Fs.files["sites/{name}"] = copy name.bytes }
+  with Fs = Customer { rng: random.new(1), chance: 1.0, moves_left: 1000 } {
+    expect pack("sites", "v") fails io.Error { reason: :changed, .. }
+  }
+
+  expect not Fs.files.has("v")
 }

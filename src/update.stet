@@ -4,7 +4,7 @@ import ./allocator { Allocator }
 import ./catalog { Block, Extent, File, FileSize, PlacedFile, block_size }
 import ./dedupe { dry_run_line }
 import ./revision { Fate, Incoming, Request }
-import ./sources
+import ./sources { FolderChanged, Identity, ListedFile }
 import ./space
 import ./volume { Volume, blocks_per_read }
 
@@ -15,7 +15,7 @@ pub data UnfinishedWipe { cause: io.Error }
 
 // A file that has to be written. It's named as SITE/PATH, and `seen` is how it was when it was
 // given its blocks.
-data Pending { name: Text, seen: io.Stat, extent: Extent }
+data Pending { name: Text, identity: Identity, seen: io.Stat, extent: Extent }
 
 // Each folder in `top` adds or replaces a site. Returns the report.
 pub fn update(image: Path, top: Path, is_dry_run: Bool) -> Text {
@@ -36,14 +36,14 @@ pub fn update(image: Path, top: Path, is_dry_run: Bool) -> Text {
   var requests = List<Request>(), pending = List<Pending>()
   listed = sources.list_sites(folder, opened.stat())
   stored = stored_files(opened.catalog, listed)
-  for site, paths in listed {
+  for site, given in listed {
     invariant every request in requests { listed.has(request.name) }
 
     var files = List<Incoming>()
-    for path in paths {
+    for each in given {
+      ListedFile { path, identity } = each
       name = "{site}/{path}"
-      source = sources.open(folder, name)
-      seen = source.stat()
+      (source, seen) = sources.open(folder, name, identity)
       file = File { path, size: FileSize.of(seen.size) else fail volume.Fault.too_large }
       was = stored.get(name)
       if was is some(placed) and has_same_bytes(opened, placed, source, seen) {
@@ -54,7 +54,7 @@ pub fn update(image: Path, top: Path, is_dry_run: Bool) -> Text {
       extent = room.place(file.block_count()) else fail volume.Fault.too_large
       fate: Fate = if was is none { :added(extent) } else { :changed(extent) }
       files.push(Incoming { file, fate })
-      pending.push(Pending { name, seen, extent })
+      pending.push(Pending { name, identity, seen, extent })
     }
 
     requests.push(Request { name: site, files })
@@ -124,7 +124,7 @@ fn carry_out(
   requests: [Request],
   block_count: Size,
   is_dry_run: Bool,
-  fill: fn(fn(Block, [u8]) fails io.Error) fails io.Error,
+  fill: fn(fn(Block, [u8]) fails io.Error) fails io.Error | FolderChanged,
 ) -> Text {
   proved require block_count >= opened.catalog.block_count
 
@@ -155,7 +155,10 @@ fn carry_out(
 }
 
 // The files that the listed sites have now, by SITE/PATH.
-fn stored_files(before: catalog.Catalog, listed: Map<Text, List<Text>>) -> Map<Text, PlacedFile> {
+fn stored_files(
+  before: catalog.Catalog,
+  listed: Map<Text, List<ListedFile>>,
+) -> Map<Text, PlacedFile> {
   var stored = Map<Text, PlacedFile>()
   before.each_file((site, file, span) => {
     if listed.has(site.name) {
@@ -181,7 +184,7 @@ fn has_same_bytes(opened: Volume, stored: PlacedFile, source: io.File, seen: io.
 }
 
 fn Pending.copy_from(self, folder: io.Folder, write: fn(Block, [u8]) fails io.Error) {
-  source = sources.open(folder, @name)
+  (source, _) = sources.open(folder, @name, @identity)
   for done in 0..Int(@extent.count) by blocks_per_read {
     write(Block(@extent.first + done), read_piece(source, @seen, done))
   }
