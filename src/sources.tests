@@ -66,24 +66,33 @@ type Customer {
   rng: Rng,
   chance: F64,
   moves_left: Int,
+  goes_to_and_fro: Bool = false,
+  way_back: (Text, Text)? = none,
   files: List<Text> = moving_files,
   folders: List<Text> = ["a", "a/a", "a/b", "b", "b/a", "b/c"],
 }
 
-// Moves a file or a folder to a drawn place in some site, and swaps it with what's there. A site's
-// own folder is renamed instead. The folders' dates are put back, as rsync does.
+// Moves a file or a folder, and swaps it with what's there. The folders' dates are put back, as
+// rsync does.
 fn Customer.act(edit self) {
   if @moves_left == 0 or not @rng.chance(@chance) { return }
+  (from, to) = @way_back.take() else @draw_move()
+  if is_within(to, from) or is_within(from, to) { return }
+  @moves_left -= 1
+  if @goes_to_and_fro { @way_back = (to, from) }
+  Fs.time += 1_000_000
+  @move(from, "aside")
+  if @files.has(to) or @folders.has(to) { @move(to, from) }
+  @move("aside", to)
+  @put_dates_back()
+}
+
+// A site's folder is only renamed, and anything else stays in some site.
+fn Customer.draw_move(edit self) -> (Text, Text) {
   all = @files + @folders
   from = all[@rng.below(all.size)]
   into = if from.has('/') { @folders[@rng.below(@folders.size)] + "/" } else { "" }
-  to = into + ["a", "b", "c", "f"][@rng.below(4)]
-  if is_within(to, from) or is_within(from, to) { return }
-  @moves_left -= 1
-  @move(from, "aside")
-  if all.has(to) { @move(to, from) }
-  @move("aside", to)
-  @put_dates_back()
+  (from, into + ["a", "b", "c", "f"][@rng.below(4)])
 }
 
 fn Customer.put_dates_back(self) {
@@ -141,13 +150,14 @@ fn stored_texts(image: Path) -> List<Text> {
 
 test "however files and folders move, a command that succeeds has stored every file" (seed: u32) {
   (is_update, moves, chance) = (each(false, true), each(1, 2, 100), each(0.05, 0.3))
+  goes_to_and_fro = each(false, true)
   for name in moving_files { Fs.files["sites/{name}"] = copy name.bytes }
   if is_update {
     Fs.files["earlier/a/a/a"] = copy "a/a/f".bytes
     pack("earlier", "v")
   }
 
-  customer = Customer { rng: random.new(seed), chance, moves_left: moves }
+  customer = Customer { rng: random.new(seed), chance, moves_left: moves, goes_to_and_fro }
   customer.put_dates_back()
   with Fs = take customer {
     if is_update { _ = update.update("v", "sites", false) } else { pack("sites", "v") }
