@@ -860,3 +860,21 @@ test "a file that's added at any point fails nothing, even beside the volume" wi
     expect run_with_change(command, () => write_file("sites/a.ie/new", "two")).exit_code == 0
   })
 }
+
+test "a file that's replaced partway through its copy fails the update" with scenarios {
+  set_time_limit(120s)
+  with_volume([("a.ie/f", "one")], () => {
+    write_file("new/c.ie/db", blocks("x".repeat(64)) + "last")
+    write_file("newdb", "new")
+    done = run_with_change("update v new", () => {
+      if image_has("xxxx") and not image_has("last") { move("newdb", "new/c.ie/db") }
+    })
+
+    if read_file_bytes("newdb") is none {
+      expect done == failure("\"new/c.ie/db\": it has changed since it was read")
+      expect run_command("list v").stdout == "a.ie/f\t3\t0\n"
+    } else {
+      expect done.exit_code == 0
+    }
+  })
+}
