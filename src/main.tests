@@ -878,3 +878,54 @@ test "a file that's replaced partway through its copy fails the update" with sce
     }
   })
 }
+
+type Replacement = moved_over | made_again | folder_swapped
+
+fn Replacement.make(self, top: Str) {
+  write_file("{top}-next/f", "new")
+  match self {
+    :moved_over => move("{top}-next/f", "{top}/a.ie/f")
+    :made_again => {
+      scenarios.remove_file("{top}/a.ie/f")
+      write_file("{top}/a.ie/f", "new")
+    }
+    :folder_swapped => {
+      move("{top}/a.ie", "{top}-previous")
+      move("{top}-next", "{top}/a.ie")
+    }
+  }
+}
+
+// Two like commands are changed at the same operation. The file is to be written, or to be kept.
+test "at any point where writing to a file fails a command, so does replacing it" with scenarios {
+  set_time_limit(120s)
+  (command, given) = each(("pack", "one"), ("update", "one"), ("update", "two"))
+  (replacement, operation) = (each(Replacement.all), each(1..=80))
+  with_volume([("a.ie/f", "one")], () => {
+    for top in ["written", "replaced"] {
+      write_file("{top}/a.ie/f", given)
+      if command == "update" { expect run_command("pack {top}.img sites").exit_code == 0 }
+    }
+
+    before = run_command("sums replaced.img")
+    (written, edited) = sim.pause_at_file_operation(
+      operation,
+      1m,
+      () => run_command("{command} written.img written"),
+      _ => write_file("written/a.ie/f", "longer"),
+    )
+
+    (replaced, _) = sim.pause_at_file_operation(
+      operation,
+      1m,
+      () => run_command("{command} replaced.img replaced"),
+      _ => replacement.make("replaced"),
+    )
+
+    if operation == 80 { expect edited is none }  // So no operation was left out.
+    if written.exit_code != 0 or replaced.exit_code != 0 {
+      expect replaced.exit_code == 1 and replaced.stderr.contains("\"replaced/a.ie/f\"")
+      expect run_command("sums replaced.img") == before
+    }
+  })
+}
