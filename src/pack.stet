@@ -12,17 +12,19 @@ pub fn pack(top: Path, image: Path) {
   listed = sources.list_sites(folder, none)
   volume.create(image, add => {
     var sites = List<Site>(), block_count = 0
-    for name, given in listed {
+    for site, given in listed {
       var files = List<File>()
       for each in given {
-        (source, _) = sources.open(folder, "{name}/{each.path}", each.identity)
+        name = "{site}/{each.path}"
+        (source, seen) = sources.open(folder, name, each.identity)
         file = File { path: each.path, size: copy_padded(source, add) }
+        sources.fail_if_changed(folder, name, source, seen)
         block_count += file.block_count()
         if block_count > max_blocks { fail volume.Fault.too_large }
         files.push(file)
       }
 
-      sites.push(Site { name, files })
+      sites.push(Site { name: site, files })
     }
 
     Catalog { sites, map: List.filled_by(block_count, block => Block(block)), block_count }
@@ -32,10 +34,10 @@ pub fn pack(top: Path, image: Path) {
 // Passes on a file's bytes, with zeros to fill its last block, and returns its size.
 fn copy_padded(file: io.File, add: fn([u8]) fails io.Error) -> FileSize {
   var size = 0
-  file.fail_if_changed(() => file.read_with(bytes => {
+  file.read_with(bytes => {
     add(bytes)
     size += bytes.size
-  }))
+  })
 
   add([u8(0); block_size][..size.round_up(block_size) - size])
   FileSize.of(size) else fail volume.Fault.too_large

@@ -131,6 +131,14 @@ pub fn open(top: io.Folder, name: Str, identity: Identity) -> (io.File, io.Stat)
   (file, seen)
 }
 
+// Call this once a file has been read. One that has only lost its name meanwhile was still read
+// whole.
+pub fn fail_if_changed(top: io.Folder, name: Str, file: io.File, seen: io.Stat) {
+  if file.stat() != seen or (look_up(top, name) is some(now) and not now.is_same_file(seen)) {
+    fail file.error(:changed)
+  }
+}
+
 // Whether a name that was listed now leads nowhere, or to something of another kind.
 fn is_gone(failure: io.Error) -> Bool {
   failure.reason is :missing | :not_folder | :link | :is_folder | :not_file

@@ -46,9 +46,13 @@ pub fn update(image: Path, top: Path, is_dry_run: Bool) -> Text {
       (source, seen) = sources.open(folder, name, identity)
       file = File { path, size: FileSize.of(seen.size) else fail volume.Fault.too_large }
       was = stored.get(name)
-      if was is some(placed) and has_same_bytes(opened, placed, source, seen) {
-        files.push(Incoming { file, fate: :kept(placed.span) })
-        continue
+      if was is some(placed) and placed.size == seen.size {
+        is_same = has_same_bytes(opened, placed, source, seen)
+        sources.fail_if_changed(folder, name, source, seen)
+        if is_same {
+          files.push(Incoming { file, fate: :kept(placed.span) })
+          continue
+        }
       }
 
       extent = room.place(file.block_count()) else fail volume.Fault.too_large
@@ -170,7 +174,8 @@ fn stored_files(
 }
 
 fn has_same_bytes(opened: Volume, stored: PlacedFile, source: io.File, seen: io.Stat) -> Bool {
-  if stored.size != seen.size { return false }
+  require stored.size == seen.size
+
   blocks = stored.span.of(opened.catalog.map)
   var is_same = true, done = 0
   while is_same and done < blocks.size {
@@ -179,7 +184,6 @@ fn has_same_bytes(opened: Volume, stored: PlacedFile, source: io.File, seen: io.
     done += piece.size
   }
 
-  fail_if_changed(source, seen)
   is_same
 }
 
@@ -189,7 +193,7 @@ fn Pending.copy_from(self, folder: io.Folder, write: fn(Block, [u8]) fails io.Er
     write(Block(@extent.first + done), read_piece(source, @seen, done))
   }
 
-  fail_if_changed(source, @seen)
+  sources.fail_if_changed(folder, @name, source, @seen)
 }
 
 // Reads the next few blocks of a file. A free block has old bytes in it, so the last is padded.
@@ -199,8 +203,4 @@ fn read_piece(source: io.File, seen: io.Stat, blocks_done: Size) -> List<u8> {
   var bytes = source.read_exact(at, size) else fail source.error(:changed)
   bytes.grow_to(size.round_up(block_size), 0)
   bytes
-}
-
-fn fail_if_changed(source: io.File, seen: io.Stat) {
-  if source.stat() != seen { fail source.error(:changed) }
 }
