@@ -24,7 +24,7 @@ claim never uses files except [
 ]
 
 // No command opens a site's file without making sure that it's the one that was listed.
-claim never uses io.Folder.open except [sources.open]
+claim never uses io.Folder.open except [sources.Cursor.open]
 
 // Finds repeated runs of blocks in a simulated hosting volume, and shares them.
 type Command =

@@ -11,12 +11,12 @@ pub fn pack(top: Path, image: Path) {
   // This is listed first, so that an image inside the folder isn't packed into itself.
   listed = sources.list_sites(folder, none)
   volume.create(image, add => {
-    var sites = List<Site>(), block_count = 0
+    var sites = List<Site>(), block_count = 0, cursor = sources.Cursor.new(folder)
     for site, given in listed {
       var files = List<File>()
       for each in given {
         name = "{site}/{each.path}"
-        (source, seen) = sources.open(folder, name, each.identity)
+        (source, seen) = cursor.open(name, each.identity)
         file = File { path: each.path, size: copy_padded(source, add) }
         sources.fail_if_changed(folder, name, source, seen)
         block_count += file.block_count()

@@ -72,7 +72,7 @@ fn list_until_steady(top: io.Folder) -> List<Entry> {
 // meanwhile, it fails with that folder's name.
 fn list_entries(top: io.Folder) -> List<Entry> {
   var entries = List<Entry>(), folders = List<ListedFolder>()
-  var waiting: List<Text> = [""], cursor = Cursor { top }
+  var waiting: List<Text> = [""], cursor = Cursor.new(top)
   while waiting.pop() is some(path) {
     (stamp, found) = cursor.visit(path, folder => (stamp_of(folder), folder.list()))
     folders.push(ListedFolder { path, stamp, names: found.map(entry => entry.name) })
@@ -97,37 +97,43 @@ fn list_entries(top: io.Folder) -> List<Entry> {
   entries
 }
 
-// Keeps a folder open, so that the next needn't be reached from the top if it's inside that one.
-type Cursor { top: read io.Folder, path: Text = "", folder: io.Folder? = none }
+// Keeps the last folder open, so that what's in it needn't be reached from the top.
+pub type Cursor { top: read io.Folder, path: Text = "", folder: io.Folder? = none }
 
+pub fn Cursor.new(top: io.Folder) -> Cursor { Cursor { top } }
+
+// Fails with `changed` if the folder is gone, or what `use` asks it for.
 fn Cursor.visit<T: Owned>(edit self, path: Str, use: fn(io.Folder) -> T fails io.Error) -> T {
   if path == "" { return use(@top) }
   {
-    next = if @folder is some(above) and path.strip_prefix("{@path}/") is some(below) {
-      reach(above, below, (folder, rest) => folder.subfolder(rest))
-    } else {
-      reach(@top, path, (folder, rest) => folder.subfolder(rest))
-    }
-
-    found = use(next)
-    (@path, @folder) = (path, next)
-    found
+    if path != @path { @move_to(path) }
+    use(@folder else panic("it has been opened"))
   } catch e {
     fail if is_gone(e) { @top.error(blame(@top, path), :changed) } else { e }
   }
 }
 
+fn Cursor.move_to(edit self, path: Str) {
+  next = if @folder is some(above) and path.strip_prefix("{@path}/") is some(below) {
+    reach(above, below, (folder, rest) => folder.subfolder(rest))
+  } else {
+    reach(@top, path, (folder, rest) => folder.subfolder(rest))
+  }
+
+  (@path, @folder) = (path, next)
+}
+
 // Opens the listed file that's named as SITE/PATH, and returns it with how it is now.
-pub fn open(top: io.Folder, name: Str, identity: Identity) -> (io.File, io.Stat) {
+pub fn Cursor.open(edit self, name: Str, identity: Identity) -> (io.File, io.Stat) {
   claim if succeeds { identity_of(result.1) == identity }
 
-  file = reach(top, name, (folder, rest) => folder.open(rest)) catch e {
-    if is_gone(e) { fail folder_changed(top, name) }
-    fail e
+  (path, some(last)) = name.cut_last('/') else panic("a listed file is in a site's folder")
+  file = @visit(path, folder => folder.open(last)) catch io.Error { reason: :changed, .. } {
+    fail folder_changed(@top, name)
   }
 
   seen = file.stat()
-  if identity_of(seen) != identity { fail folder_changed(top, name) }
+  if identity_of(seen) != identity { fail folder_changed(@top, name) }
   (file, seen)
 }
 

@@ -4,7 +4,7 @@ import ./allocator { Allocator }
 import ./catalog { Block, Extent, File, FileSize, PlacedFile, block_size }
 import ./dedupe { dry_run_line }
 import ./revision { Fate, Incoming, Request }
-import ./sources { FolderChanged, Identity, ListedFile }
+import ./sources { Cursor, FolderChanged, Identity, ListedFile }
 import ./space
 import ./volume { Volume, blocks_per_read }
 
@@ -33,7 +33,7 @@ pub fn update(image: Path, top: Path, is_dry_run: Bool) -> Text {
   var opened = if is_dry_run { volume.open_to_read(image) } else { volume.open_to_edit(image) }
   folder = io.Folder.open_to_read(top)
   var room = Allocator.new(opened.catalog.map, opened.catalog.block_count)
-  var requests = List<Request>(), pending = List<Pending>()
+  var requests = List<Request>(), pending = List<Pending>(), cursor = Cursor.new(folder)
   listed = sources.list_sites(folder, opened.stat())
   stored = stored_files(opened.catalog, listed)
   for site, given in listed {
@@ -43,7 +43,7 @@ pub fn update(image: Path, top: Path, is_dry_run: Bool) -> Text {
     for each in given {
       ListedFile { path, identity } = each
       name = "{site}/{path}"
-      (source, seen) = sources.open(folder, name, identity)
+      (source, seen) = cursor.open(name, identity)
       file = File { path, size: FileSize.of(seen.size) else fail volume.Fault.too_large }
       was = stored.get(name)
       if was is some(placed) and placed.size == seen.size {
@@ -65,7 +65,7 @@ pub fn update(image: Path, top: Path, is_dry_run: Bool) -> Text {
   }
 
   text = carry_out(edit opened, requests, room.block_count, is_dry_run, write => {
-    for file in pending { file.copy_from(folder, write) }
+    for file in pending { file.copy_from(folder, edit cursor, write) }
   })
 
   if is_dry_run { text + dry_run_line } else { text }
@@ -187,8 +187,13 @@ fn has_same_bytes(opened: Volume, stored: PlacedFile, source: io.File, seen: io.
   is_same
 }
 
-fn Pending.copy_from(self, folder: io.Folder, write: fn(Block, [u8]) fails io.Error) {
-  (source, _) = sources.open(folder, @name, @identity)
+fn Pending.copy_from(
+  self,
+  folder: io.Folder,
+  edit cursor: Cursor,
+  write: fn(Block, [u8]) fails io.Error,
+) {
+  (source, _) = cursor.open(@name, @identity)
   for done in 0..Int(@extent.count) by blocks_per_read {
     write(Block(@extent.first + done), read_piece(source, @seen, done))
   }
