@@ -929,3 +929,22 @@ test "at any point where writing to a file fails a command, so does replacing it
     }
   })
 }
+
+fn says_how_to_finish_wipe(done: CommandResult) -> Bool {
+  done.stderr.contains("may still be in the image")
+    and done.stderr.contains("run remove --wipe with no site")
+}
+
+test "a wipe that fails while its removal is saved says how to finish, as does a retry"
+    with scenarios {
+  with_volume([("a.ie/conf", "password"), ("b.ie/f", "one")], () => {
+    // Mending the spare header takes two changes to the disk. The seventh is the new header's sync.
+    scenarios.main_host().edit_disk(disk => disk.failing_changes = [6])
+    done = run_command("remove v a.ie --wipe")
+    expect run_command("list v").stdout == "b.ie/f\t3\t1\n" and image_has("password")
+    expect done.exit_code == 1 and says_how_to_finish_wipe(done)
+
+    again = run_command("remove v a.ie --wipe")
+    expect again.exit_code == 1 and says_how_to_finish_wipe(again)
+  })
+}
