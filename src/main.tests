@@ -948,3 +948,26 @@ test "a wipe that fails while its removal is saved says how to finish, as does a
     expect again.exit_code == 1 and says_how_to_finish_wipe(again)
   })
 }
+
+// The site may have left earlier, without a wipe. With no failing call, the report can't be
+// printed.
+test "however a wipe fails, its message is true, and following it erases the site" with scenarios {
+  set_time_limit(120s)
+  (has_left, failing_call) = (each(false, true), each(0..=60))
+  with_volume([("a.ie/conf", "password"), ("b.ie/f", "one")], () => {
+    if has_left { expect run_command("remove v a.ie").exit_code == 0 }
+    scenarios.main_host().edit_disk(disk => disk.failing_calls = [failing_call])
+    process = scenarios.start_command("remove v a.ie --wipe", has_piped_output: true)
+    process.close_output()
+    done = CommandResult { exit_code: process.wait_for_exit(1m) else 0, stderr: process.stderr() }
+    unused = scenarios.main_host().edit_disk(disk => replace(edit disk.failing_calls, []))
+    if failing_call == 60 { expect not unused.is_empty() }  // So no call was left out.
+    expect done.exit_code == 1 and says_how_to_finish_wipe(done)
+
+    if each(false, true) { scenarios.power_loss() }
+    is_listed = run_command("list v").stdout.contains("a.ie")
+    if done.stderr.contains("removed") { expect not is_listed }
+    expect run_command("remove v --wipe{if is_listed { " a.ie" } else { "" }}").exit_code == 0
+    expect not image_has("password") and not image_has("a.ie")
+  })
+}
