@@ -118,8 +118,24 @@ fn run(command: Command) {
   }
 }
 
+const wipe_advice =
+  "runmerge: if a site is gone, its data may still be in the image. To finish the job, "
+    + "run remove --wipe with no site. If a site is still on the volume, name it again"
+
 fn main() -> u8 {
   command = cli.read<Command>("runmerge") catch e { return cli.report(e) }
+  run_and_report(command)
+}
+
+// Returns the exit code.
+fn run_and_report(command: Command) -> u8 {
+  // Whatever went wrong, a site may be gone and not yet erased, by this run or an earlier one.
+  claim if command is :remove(_, asked) and asked.wipe and result != 0 {
+    io.print_error(wipe_advice) called
+  }
+
+  claim if result == 0 { run returned _ }
+
   run(command) catch e {
     message = match e {
       io.Error(failure) => "{failure}"
@@ -130,11 +146,12 @@ fn main() -> u8 {
           + "\"{changed.file}\" was moved, removed or replaced"
       update.NoSuchSites(missing) => "the volume has no site {missing.names.join(" or ")}"
       update.UnfinishedWipe(stopped) =>
-        "{stopped.cause}, so the wipe didn't finish. Any sites that you named are removed. "
-          + "To finish it, run remove --wipe with no site"
+        "{stopped.cause}, so the wipe didn't finish. Any sites that you named are removed"
     }
 
-    return io.report(1, "runmerge: {system.unquoted_line(message)}")
+    code = io.report(1, "runmerge: {system.unquoted_line(message)}")
+    if command is :remove(_, asked) and asked.wipe { io.print_error(wipe_advice) }
+    return code
   }
 
   0

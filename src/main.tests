@@ -727,7 +727,7 @@ test "a wipe erases a departed customer, and later those who left without one" w
       """
     expect run_command("remove v b.ie --wipe --dry-run") == dry_run(report)
     expect run_command("remove v b.ie nowhere.ie --wipe")
-      == failure("the volume has no site nowhere.ie")
+      == failure("the volume has no site nowhere.ie\n{wipe_advice}")
     expect read_file_bytes("v") == merged
     expect run_command("remove v b.ie --wipe") == CommandResult { stdout: report }
     for gone in ["hunter2", "tail", "b.ie", "disk"] { expect not image_has(gone) }
@@ -788,11 +788,11 @@ test "a wipe that fails after the removal says how to finish it" with scenarios 
       and done.stdout == ""
       and done.stderr.starts_with("runmerge: \"v\": ")
     expect done.stderr.ends_with(
-      ", so the wipe didn't finish. Any sites that you named are removed. "
-        + "To finish it, run remove --wipe with no site\n"
+      ", so the wipe didn't finish. Any sites that you named are removed\n{wipe_advice}\n"
     )
 
-    expect run_command("remove v b.ie --wipe") == failure("the volume has no site b.ie")
+    expect run_command("remove v b.ie --wipe")
+      == failure("the volume has no site b.ie\n{wipe_advice}")
     expect image_has("b.ie") and run_command("remove v --wipe").exit_code == 0
     expect not image_has("zzz") and not image_has("b.ie")
   })
