@@ -384,3 +384,14 @@ test "a second merge changes nothing, however the versions tie" (seed: u32) {
   given = given.after(map)
   expect_nothing_to_share(given, min_run)
 }
+
+// Speed is judged by stet's limit on a test's steps, which setting a time limit would lift.
+test "one short stretch of zeros doesn't slow the merging of long ones" {
+  var rng = random.new(1)
+  sizes = [8] + List.filled_by(40, _ => rng.between(20_000, 30_000))
+  found = merged(sizes.map(size => ".{"0".repeat(size)}.").map(file => file[..]), 8)
+
+  // Each file keeps its two ends, and any zeros left over that are too few to pay for an extent.
+  kept_zeros = 8 + sizes.sum(size => if size % 8 < 4 { size % 8 } else { 0 })
+  expect Set.of(found.flatten()).size == 2 * sizes.size + kept_zeros
+}
