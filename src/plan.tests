@@ -395,3 +395,26 @@ test "one short stretch of zeros doesn't slow the merging of long ones" {
   kept_zeros = 8 + sizes.sum(size => if size % 8 < 4 { size % 8 } else { 0 })
   expect Set.of(found.flatten()).size == 2 * sizes.size + kept_zeros
 }
+
+// Three copies of a short stretch, which is therefore kept, and then one or two each of 8 long
+// ones.
+fn repeating_files(pattern: Str, min_run: MinRun, edit rng: Rng) -> List<Text> {
+  var files = List.filled(3, "<{pattern.repeat(min_run + rng.below(min_run))}>")
+  for n in 0..8 {
+    stretch = pattern.repeat(rng.between(60_000, 90_000) / pattern.size)
+    files += List.filled(if rng.chance(0.2) { 2 } else { 1 }, "{n}{stretch}{n}")
+  }
+
+  files
+}
+
+test "long stretches of anything that repeats are merged in good time, and nearly all freed" {
+  (pattern, min_run, is_one_file) = (each("z", "ab", "aab"), each(8, 13), each(false, true))
+  var rng = random.new(pattern.size * 100 + min_run)
+  var files = repeating_files(pattern, min_run, edit rng)
+  if is_one_file { files = [files.join(".")] }
+  found = merged(files.map(file => file[..]), min_run)
+
+  // Each stretch may keep a piece for the rest of it to share, and a piece that's left over.
+  expect Set.of(found.flatten()).size <= 9 * 4 * min_run
+}
