@@ -12,6 +12,9 @@ import ./windows
 // against them all.
 const max_kept_copies = 64
 
+// A match of up to this many blocks is cheap enough to find again at every step.
+const max_cheap_match = 256
+
 // Repoints runs in each version's keeper, and returns them in order. The other copies are left for
 // the caller to update.
 pub fn share(
@@ -90,11 +93,13 @@ fn share_in_file(
   file = version.keeper
   names_end = file.start + names.size
   var at = file.start, shared = List<SharedRun>(), passed_over = List<Size>()
+  var tried = LongMatches {}
   while at < names_end {
     // The search skips what a match has covered, even one that's left alone. A run that reaches
     // further is found from there, and extended back.
     name = names[at - file.start]
-    (run, end) = share_at(at, name, version, kept, edit map, edit users, labels, min_run)
+    (run, end) =
+      share_at(at, name, version, kept, edit tried, edit map, edit users, labels, min_run)
     if run is some(done) { shared.push(done) } else if end > at { passed_over.push(at) }
     next = min(max(at + 1, end), names_end)
     for passed in at..next {
@@ -107,9 +112,11 @@ fn share_in_file(
   // A run costs less once the one after it has made the break between them. Trying those again from
   // the end shares a whole chain of them now, where each would otherwise take another round.
   if shared.is_empty() { return shared }
+  tried = LongMatches {}
   for earlier in reverse passed_over {
     name = names[earlier - file.start]
-    (run, _) = share_at(earlier, name, version, kept, edit map, edit users, labels, min_run)
+    (run, _) =
+      share_at(earlier, name, version, kept, edit tried, edit map, edit users, labels, min_run)
     if run is some(done) { shared.push(done) }
   }
 
@@ -123,6 +130,7 @@ fn share_at(
   name: u32,
   version: Version,
   kept: KeptCopies,
+  edit tried: LongMatches,
   edit map: [Block],
   edit users: [u32],
   labels: [Block],
@@ -135,7 +143,9 @@ fn share_at(
   var furthest = at, longest: Run? = none
   kept.each_with(name, source => {
     if at <= source.at < file.end { return }  // A file only shares with its earlier parts.
+    if tried.is_too_soon(source, at) { return }
     run = matches.extend(Place { at, file }, source, map, labels)
+    tried.add(source, at, run)
     furthest = max(furthest, run.end())
     if run.size > (longest?.size else 0) and run.is_worth_sharing(version, map, users, min_run) {
       longest = run
@@ -154,6 +164,26 @@ fn repoint(run: Run, edit map: [Block], edit users: [u32]) {
     users[block] += 1
     users[replace(edit map[run.target + offset], block)] -= 1
   }
+}
+
+// The latest long match that one search of a file has had with each kept place, by its position.
+//
+// Where blocks repeat, the same place can match all that's behind the search, or ahead of it, at
+// every step. So it isn't tried again until the search has moved about as far as its match was
+// long, and then each place costs no more in all than a pass or two over the file.
+type LongMatches { by_source: Map<Size, LongMatch> = Map() }
+
+data LongMatch { found_at: Size, size: Size }
+
+fn LongMatches.add(edit self, source: Place, at: Size, run: Run) {
+  if run.size > max_cheap_match {
+    @by_source[source.at] = LongMatch { found_at: at, size: run.size }
+  }
+}
+
+fn LongMatches.is_too_soon(self, source: Place, at: Size) -> Bool {
+  @by_source.get(source.at) is some(last)
+    and (at - last.found_at).abs() < last.size - max_cheap_match
 }
 
 // For each name, a linked list of the places where a block or a window with that name is kept,
