@@ -971,3 +971,70 @@ test "however a wipe fails, its message is true, and following it erases the sit
     expect not image_has("password") and not image_has("a.ie")
   })
 }
+
+test "repeated blocks, a deep folder, an unknown site and a volume inside a site" with scenarios {
+  files: List<(Str, Text)> = [
+    ("a.ie/db", blocks("a00") + "end a\n"),
+    ("b.ie/db", blocks("b0000") + "end b\n"),
+    ("c.ie/db", blocks("c0000") + "end c\n"),
+  ]
+
+  with_volume(files, () => {
+    expect run_command("dedupe v --min-run 2").stdout == """
+      Site   Blocks  Freed  Recovered
+      a.ie        4      0        0 B
+      b.ie        6      4   16.0 KiB
+      c.ie        6      4   16.0 KiB
+      Total      16      8   32.0 KiB
+
+      Free blocks:  0 -> 8
+      Extents:      3 -> 9
+      Repointed:    0 whole files, and runs in 2 more
+      Scanned:      1 pass, with a table of 408 B
+
+      """
+    deep = "x.ie/{"d/".repeat(200)}f"
+    write_file("deep/{deep}", "hi")
+    expect run_command("update v deep").stdout == """
+      Site   Added  Changed  Removed  Kept  Written  Freed
+      x.ie       1        0        0     0        1      0
+      Total      1        0        0     0        1      0
+
+      Free blocks:  8 -> 7
+      Extents:      9 -> 10
+      All blocks:   16 -> 16
+
+      """
+    expect run_command("cat v {deep}") == CommandResult { stdout: "hi" }
+    expect run_command("remove v a.ie").stdout == """
+      Site   Added  Changed  Removed  Kept  Written  Freed
+      a.ie       0        0        1     0        0      2
+      Total      0        0        1     0        0      2
+
+      Free blocks:  7 -> 9
+      Extents:      10 -> 9
+      All blocks:   16 -> 16
+
+      """
+    removed = read_file_bytes("v")
+    expect run_command("remove v a.ie --wipe")
+      == failure("the volume has no site a.ie\n{wipe_advice}")
+    expect read_file_bytes("v") == removed
+
+    write_file("own/a.ie/album/1.jpg", "precious\n")
+    expect run_command("pack own/a.ie/album/v own") == CommandResult {}
+    expect run_command("update own/a.ie/album/v own") == CommandResult {
+      stdout: """
+        Site   Added  Changed  Removed  Kept  Written  Freed
+        a.ie       0        0        0     1        0      0
+        Total      0        0        0     1        0      0
+
+        Free blocks:  0 -> 0
+        Extents:      1 -> 1
+        All blocks:   1 -> 1
+
+        """,
+      stderr: "runmerge: skipped a.ie/album/v: it's the volume itself\n",
+    }
+  })
+}
