@@ -1,10 +1,9 @@
 # Notes
 
 ## Open questions
-- **Is it enough that a stopped wipe can be finished by hand?** Zeros can't be taken back, so rule 11
-  is kept by saving the removal first. A `remove --wipe` that's stopped after that leaves the sites
-  removed but not yet erased. Their names are then unknown, so it's finished by `remove --wipe` with
-  no site. No other command finishes it, since "without `--wipe`, nothing is wiped".
+- **Should one busy site fail every site's update?** Rule 14 is kept by failing whenever a file may
+  have moved. So a folder whose names never stop changing, such as a busy cache, fails the whole
+  command, and so does a file that's replaced before its turn comes. Updating from a snapshot avoids it.
 
 ## Rules that must always hold
 1. Every file reads the same after a merge as it did before.
@@ -27,6 +26,9 @@
 12. In either, the rise in free blocks equals Freed, less Written, plus the rise in all blocks.
 13. Once `remove --wipe` has succeeded, every free block holds only zeros, and no old record of names
     is left. A power cut can't bring either back.
+14. If `update` or `pack` succeeds, no file that was in a site's folder the whole time is missing from
+    the volume, even if it moved between folders or a folder was renamed.
+15. If `remove --wipe` ends with an error and a site that I named is gone, I'm told how to finish the wipe.
 
 ## Other rules
 ### Volumes
@@ -34,21 +36,38 @@
   each site uses. A block is free if no file uses it. A volume never loses blocks.
 - Freed blocks keep their room in the image file, and their bytes until an update writes over them
   or they're wiped. That includes a removed site's. Old catalogs, with their names, can stay too.
-- Blocks have no checksums, and the catalog has no spare copy. The header has one, so damage to
-  either is passed over, and mended by the next merge, update or removal.
+- Blocks have no checksums, so damage to one silently changes every file that shares it. The catalog
+  has no spare copy, so damage there makes the whole volume unreadable. The header has a spare, so
+  damage to either is passed over, and mended by the next merge, update or removal.
 - A volume from an earlier release has no spare header until its next merge, update or removal, even
   if that changes nothing. Until then, losing the newer header makes it read as it did before its
   last merge.
 - A merge, an update or a removal that was stopped while it saved may read as finished, and still be
   undone by a power cut, until the next one has made sure of it.
 - Commands on one volume wait for a merge, an update or a removal, and each of those waits for them.
+  So piping a long `list` into a loop that runs `remove` hangs.
 - A change is saved before its report is printed. If the report can't be printed, the change stands,
   the command exits with 1, and the report can't be had again.
 - `pack` and `generate` never replace a file, and make a volume that only its owner can read. One
-  that fails removes its file. One that's killed leaves a file that the other commands refuse.
+  that fails removes its file, unless the error comes just as it's created. One that's killed leaves
+  a file that the other commands refuse.
 - `pack` keeps only the names and bytes of regular files inside a site's folder. It names links,
   special files and files outside any site on standard error, skips them and succeeds.
 - A volume holds less than 16 TiB. So do its files, added up as if they shared nothing.
+
+### Reading the sites' folders
+- `pack` and `update` store the names that the folders had at one moment. If any folder changes while
+  they're listed, the listing starts again. After three tries, the command exits with 1 and names it.
+- A file that's added after the listing is left for the next update. If a listed file can no longer be
+  found when it's to be read, or another has its name, the command exits with 1 and names it and its
+  folder. If a folder above that one is gone, it names the outermost such folder instead.
+- If a file changes while it's read, the command exits with 1 and names it. A change is seen by its
+  size, its date or its being replaced. One that's only renamed or removed meanwhile is still stored.
+  For `update`, a file that has to be written is being read from its first opening until it's copied.
+- After any of those failures the volume reads as before, and `pack` leaves none.
+- A folder's changes are seen by its names and its status-change time. A file that moves to and fro
+  within one tick of the disk's clock could escape both.
+- Folders may be nested to any depth, but twice the depth takes about four times as long.
 
 ### Merging
 - Only two files with the same size and the same bytes are a whole-file match, which needs no
@@ -74,7 +93,12 @@
   - It lies inside a longer match with another file, and that match isn't worth sharing.
   - It would only pay if the preferred file were the one to be repointed.
   - Two different files already share its blocks, since neither frees them alone. So a merge at 8
-    and then at 4 can free less than one at 4.
+    and then at 4 can free less than one at 4. And a newcomer whose name comes before those of two
+    sites that share a run may keep its own copy of it.
+  - It spans two shorter matches, in a file that has itself been repointed at them.
+  - It's in a long stretch of repeating blocks. After a match of over 256 blocks, the place that it
+    matched isn't tried again until the search has moved about as far. That can leave a few times the
+    minimum unshared.
 - A block is tried against the first 64 places where its bytes are kept, and so is each stretch of
   the minimum's length. So matches that are shorter than the minimum can't crowd out a run, but 64
   longer ones that weren't worth sharing can.
@@ -101,10 +125,12 @@
 - The report has a row for each site that was given, in order of name. A freed block counts for the
   first site by name that used it. A dry run prints the same report, ends with the same line as a
   merge's, and changes nothing.
-- If a file can't be read, or changes while it's read, or the disk fills, or the volume would reach
-  16 TiB, the command exits with 1 and the volume reads as before. A file that has to be written is
-  being read from when it's first opened until it has been copied. A change is seen by its size, its
-  date or its being replaced.
+- If a file can't be read, or the disk fills, or the volume would reach 16 TiB, the command exits with
+  1 and the volume reads as before. But after a full disk or any other error in the last steps, which
+  save the header, it exits with 1 and the volume may read as updated.
+- A sparse file is written out in full, so one site's can fill the disk and fail every site's update.
+  The message then names only the volume.
+- A folder that's moved away and linked back is skipped as a link, so its files are removed.
 - An update that fails gives back the room that it added to the image file. If it's killed, or fails
   in its last steps, the image keeps that room for later changes to use or give back.
 - An update reads no other site's files, and holds no file whole in memory.
@@ -119,6 +145,13 @@
 - Every wipe writes all the free blocks, even if it reports 0. After a failed sync, a block can read
   as zeros while the disk still has its old bytes.
 - The removal is saved before anything is wiped. If the wipe then fails, the command exits with 1 and
-  prints no report. The sites stay removed, and the message says how to finish it.
+  prints no report. The sites stay removed.
+- A wipe that's stopped after the removal is finished by `remove --wipe` with no site, and by no other
+  command.
+- Every failure of `remove --wipe`, even for an unknown name or in a dry run, says that a site's data
+  may still be in the image, and how to finish the job. It says that the sites are removed only if the
+  removal was saved.
+- A full disk can stop `remove --wipe` before anything is removed or erased, since a new catalog may
+  need room. So can one free block that can't be read.
 - A wipe covers the image file. It can't reach backups, snapshots, or what the disk or its file system
   keeps of bytes that were overwritten or cut off.

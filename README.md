@@ -61,8 +61,11 @@ blocks. What's written shares nothing until the next merge.
 
 Without `--wipe`, a removed site's bytes and names stay in the image. With it, the report gains a line
 such as `Wiped:        1,204 blocks`, which counts the free blocks that held anything but zeros. The
-data is only sure to be erased once the command has succeeded. If it's stopped after the sites are
-gone, finish it with `remove VOLUME --wipe`. It can't reach backups or snapshots of the image.
+data is only sure to be erased once the command has succeeded. If it fails or is stopped after the sites
+are gone, finish it with `remove VOLUME --wipe`. It can't reach backups or snapshots of the image.
+
+If files or folders move while `update` or `pack` runs, each file is stored under one of its names, or
+else the command fails and names a folder that changed. The volume then reads as before.
 
 It exits with 1 if a command fails, and with 2 for a wrong command line. NOTES.md has the finer rules.
 
@@ -82,7 +85,10 @@ size, and about 6% of one whose files each have a single block.
 
 Adding all 300 sites to an empty volume took 4.3 s and 64 MiB, where packing them took 3.3 to 4 s.
 Changing every file on the merged volume took 4.5 s and 89 MiB, changing none 1.8 s, and changing one
-site 0.06 s. An update opens each new file twice, so 300,000 tiny files took 4 s to pack's 2.2 s.
+site 0.06 s. An update opens each new file twice, so 300,000 tiny files took 6.5 s to pack's 5 s.
+Either takes 0.5 s for a file that's 3,000 folders down, and about 7 s for one that's 12,000 down.
+
+Forty files with about 100 MiB of zeros each took 2 s to merge. That grows in step with the zeros.
 
 Wiping the 3.1 GiB that a merge frees among 300 sites took 2.7 s and 48 MiB, and a dry run 0.8 s. A
 second wipe takes as long as the first, since it writes every free block again.
@@ -97,7 +103,7 @@ Two gaps apply to all of the rules below:
 - The proofs go by the program's own record of the current header and catalog, and so of which blocks
   are in use. That the image agrees with this record is only tested. That covers finding the catalog,
   making a new one current, and the order of writes and syncs that makes a change all or nothing.
-- Printing the reports, and the exit codes, are only tested.
+- Printing the reports, and which exit code a failure gets, are only tested.
 
 A rule that's marked *checked* is checked by the program on every run. What's proved is that the check
 is never skipped, and that whatever passes it keeps the rule. That it always passes is only tested.
@@ -159,18 +165,24 @@ write to a file, apart from making a new volume.
 - **When.** `remove` wipes only with `--wipe`, and never in a dry run. A real run with `--wipe` can't
   succeed without wiping. The wipe comes after any saving, and goes by a catalog that has none of the
   named sites.
+- **Advice.** Once its command line has been accepted, a `remove --wipe` that exits with an error code
+  has written its line of advice to standard error. A kill or a panic isn't covered. That the advice is
+  true, and that following it erases the site, is only tested.
 
 ## What's only tested
 
 - That anything is shared. The scan finds every equal block at any allowance, even if fingerprints
   collide, and identical files are always shared. Short matches can't crowd out a run, but NOTES.md
   lists ways in which a worthwhile run can still be missed.
-- That a file of many pieces is planned in a few rounds. No limit on a merge's time is proved.
+- That a file of many pieces is planned in a few rounds, and long stretches of repeating blocks in
+  good time. No limit on a merge's time is proved.
 - Which copy is kept, and which runs are chosen. Generated volumes are checked against the rules and
   against a plain model.
 - Which repointed files the report counts as whole, and which under runs.
 - That an updated site reads as its folder did, which files are kept, where the others are put, and
   that a removed site is gone. Drawn updates, removals and merges are checked against a plain model.
+- That `update` and `pack` lose no file while files and folders are moved, that they fail if one is
+  replaced while it's read, and that deep folders cost them few calls.
 - The count of wiped blocks, which is checked against that model too.
 - That an update reads no other site's blocks, skips the volume itself, and leaves the volume as it
   was if a file is unreadable or changes, the disk fills or the volume would reach 16 TiB.
@@ -191,3 +203,4 @@ to count the saving. src/volume.stet describes the image file.
 
 src/update.stet has `update` and `remove`. They call `allocator` to place files, and `revision` for
 the new catalog and the report. `Volume.wipe`, in src/volume.stet, does the wiping.
+src/sources.stet lists and opens the sites' files, for `update` and `pack`.
