@@ -64,8 +64,9 @@ such as `Wiped:        1,204 blocks`, which counts the free blocks that held any
 data is only sure to be erased once the command has succeeded. If it fails or is stopped after the sites
 are gone, finish it with `remove VOLUME --wipe`. It can't reach backups or snapshots of the image.
 
-If files or folders move while `update` or `pack` runs, each file is stored under one of its names, or
-else the command fails and names a folder that changed. The volume then reads as before.
+If files or folders move while `update` or `pack` runs, each file that's there throughout is stored under
+one of its names. Where that's unsure, the command fails, names a folder that changed, and leaves the
+volume as it was.
 
 It exits with 1 if a command fails, and with 2 for a wrong command line. NOTES.md has the finer rules.
 
