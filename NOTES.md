@@ -1,10 +1,5 @@
 # Notes
 
-## Open questions
-- **Should one busy site fail every site's update?** Rule 14 is kept by failing whenever a file may
-  have moved. So a folder whose names never stop changing, such as a busy cache, fails the whole
-  command, and so does a file that's replaced before its turn comes. Updating from a snapshot avoids it.
-
 ## Rules that must always hold
 1. Every file reads the same after a merge as it did before.
 2. Blocks are shared only after their bytes have compared equal. A fingerprint is never enough.
@@ -64,6 +59,8 @@
 - If a file changes while it's read, the command exits with 1 and names it. A change is seen by its
   size, its date or its being replaced. One that's only renamed or removed meanwhile is still stored.
   For `update`, a file that has to be written is being read from its first opening until it's copied.
+- So one busy site, such as one whose cache never stops changing, fails the command for every site.
+  That's better than a lost file.
 - After any of those failures the volume reads as before, and `pack` leaves none.
 - A folder's changes are seen by its names and its status-change time. A file that moves to and fro
   within one tick of the disk's clock could escape both.
@@ -98,7 +95,7 @@
   - It spans two shorter matches, in a file that has itself been repointed at them.
   - It's in a long stretch of repeating blocks. After a match of over 256 blocks, the place that it
     matched isn't tried again until the search has moved about as far. That can leave a few times the
-    minimum unshared.
+    minimum unshared, which is the accepted price of a fast merge.
 - A block is tried against the first 64 places where its bytes are kept, and so is each stretch of
   the minimum's length. So matches that are shorter than the minimum can't crowd out a run, but 64
   longer ones that weren't worth sharing can.
