@@ -14,13 +14,42 @@ fn blocks(letters: Str) -> Text {
   contents
 }
 
+// The second site has one whole file to share, and a run of three. The third has a run of two.
+fn three_sites() -> List<(Str, Text)> {
+  [
+    ("a.ie/db", blocks("xabcy")),
+    ("a.ie/index", "hello"),
+    ("b.ie/db", blocks("zzabc") + "tail"),
+    ("b.ie/index", "hello"),
+    ("c.ie/db", blocks("qbcr")),
+  ]
+}
+
+// On the merged sites, these change a file that others share, keep one, reuse a free stretch and
+// make the volume grow.
+fn new_files() -> List<(Str, Text)> {
+  [("a.ie/db", blocks("xaBcy")), ("a.ie/index", "hello"), ("d.ie/db", blocks("de"))]
+}
+
 // Runs a scene on a machine where these files, named as SITE/PATH, are packed in the volume `v`.
 fn with_volume(files: [(Str, Text)], scene: fn()) {
   scenarios.run(main, autostart: false, () => {
-    for (name, contents) in files { write_file("sites/{name}", contents) }
+    write_files("sites", files)
     expect run_command("pack v sites") == CommandResult {}
     scene()
   })
+}
+
+// Runs a scene on three_sites, merged so that each shares blocks with a.ie.
+fn with_merged_sites(scene: fn()) {
+  with_volume(three_sites(), () => {
+    expect run_command("dedupe v --min-run 2").exit_code == 0
+    scene()
+  })
+}
+
+fn write_files(folder: Str, files: [(Str, Text)]) {
+  for (name, contents) in files { write_file("{folder}/{name}", contents) }
 }
 
 fn expect_contents(files: [(Str, Text)]) {
@@ -29,12 +58,38 @@ fn expect_contents(files: [(Str, Text)]) {
   }
 }
 
+fn image_has(text: Str) -> Bool {
+  (read_file_bytes("v") else panic("it's there")).contains(text)
+}
+
+fn number_after(label: Str, text: Str, column: Size) -> Int {
+  line = text.lines().first_where(each => each.starts_with(label)) else panic("it has no {label}")
+  line.words().list()[column].to_int() else panic("it isn't a number")
+}
+
 fn failure(message: Str) -> CommandResult {
   CommandResult { exit_code: 1, stderr: "runmerge: {message}\n" }
 }
 
 fn dry_run(report: Str) -> CommandResult {
   CommandResult { stdout: "{report}This was a dry run, so nothing was changed.\n" }
+}
+
+// One of a command's file operations, counted from 1.
+data Operation { number: Int, is_last_tried: Bool }
+
+// The test is run once for each. `count` has to be more than the command makes.
+fn each_operation(count: Int = 100) -> Operation {
+  number = each(1..=count)
+  Operation { number, is_last_tried: number == count }
+}
+
+// Runs a command, and makes a change just before this operation.
+fn run_with_change(command: Str, at: Operation, change: concurrent fn()) -> CommandResult {
+  (done, changed) =
+    sim.pause_at_file_operation(at.number, 1m, () => run_command(command), _ => change())
+  if at.is_last_tried { expect changed is none }  // So no operation was left out.
+  done
 }
 
 test "packed files read back, whatever their size" with scenarios {
@@ -100,17 +155,6 @@ test "status, list and sums describe a volume" with scenarios {
 
       """
   })
-}
-
-// The second site has one whole file to share, and a run of three. The third has a run of two.
-fn three_sites() -> List<(Str, Text)> {
-  [
-    ("a.ie/db", blocks("xabcy")),
-    ("a.ie/index", "hello"),
-    ("b.ie/db", blocks("zzabc") + "tail"),
-    ("b.ie/index", "hello"),
-    ("c.ie/db", blocks("qbcr")),
-  ]
 }
 
 const first_report = """
@@ -269,11 +313,6 @@ fn drawn_sites(seed: Int) -> List<(Str, Text)> {
   })
 }
 
-fn number_after(label: Str, text: Str, column: Size) -> Int {
-  line = text.lines().first_where(each => each.starts_with(label)) else panic("it has no {label}")
-  line.words().list()[column].to_int() else panic("it isn't a number")
-}
-
 test "on drawn sites, files read the same, savings are real and a second merge does nothing" (
   seed: u32,
 ) with scenarios {
@@ -371,14 +410,6 @@ test "a pack that fails leaves no volume behind" with scenarios {
   })
 }
 
-// Runs a scene on three_sites, merged so that each shares blocks with a.ie.
-fn with_merged_sites(scene: fn()) {
-  with_volume(three_sites(), () => {
-    expect run_command("dedupe v --min-run 2").exit_code == 0
-    scene()
-  })
-}
-
 test "removing a site frees only the blocks that no other file uses" with scenarios {
   with_merged_sites(() => {
     others = run_command("list v").stdout.lines()[2..].join("\n") + "\n"
@@ -433,10 +464,6 @@ test "nothing is removed unless every name is on the volume" with scenarios {
 test "whatever fails, the sites are all there or all removed" with scenarios {
   set_time_limit(120s)
   with_merged_sites(() => check_all_or_nothing("remove v a.ie c.ie", reads: ["list v", "sums v"]))
-}
-
-fn write_files(folder: Str, files: [(Str, Text)]) {
-  for (name, contents) in files { write_file("{folder}/{name}", contents) }
 }
 
 test "sites join, change and leave, and a newcomer doesn't displace a shared copy" with scenarios {
@@ -618,12 +645,6 @@ fn make_folder(path: Str) {
   scenarios.main_host().edit_disk(disk => disk.folders[path] = true)
 }
 
-// On the merged sites, these change a file that others share, keep one, reuse a free stretch and
-// make the volume grow.
-fn new_files() -> List<(Str, Text)> {
-  [("a.ie/db", blocks("xaBcy")), ("a.ie/index", "hello"), ("d.ie/db", blocks("de"))]
-}
-
 test "whatever fails, the volume is as it was or fully updated" with scenarios {
   set_time_limit(120s)
   (is_growing, has_grown) = (each(false, true), each(false, true))
@@ -668,15 +689,8 @@ test "a file that changes at any point is stored whole, or else fails the update
   changed = blocks("c".repeat(each(64, 65, 66)))
   with_volume([("a.ie/f", was)], () => {
     write_file("new/a.ie/f", given)
-    operation = each(1..=70)
-    (done, edited) = sim.pause_at_file_operation(
-      operation,
-      1m,
-      () => run_command("update v new"),
-      _ => write_file("new/a.ie/f", changed),
-    )
-
-    if operation == 70 { expect edited is none }  // So no operation was left out.
+    at = each_operation(70)
+    done = run_with_change("update v new", at, () => write_file("new/a.ie/f", changed))
     stored = run_command("cat v a.ie/f").stdout
     if done.exit_code == 0 {
       expect stored == given or stored == changed
@@ -685,10 +699,6 @@ test "a file that changes at any point is stored whole, or else fails the update
       expect stored == was
     }
   })
-}
-
-fn image_has(text: Str) -> Bool {
-  (read_file_bytes("v") else panic("it's there")).contains(text)
 }
 
 test "a wipe erases a departed customer, and later those who left without one" with scenarios {
@@ -806,16 +816,6 @@ fn move(from: Str, to: Str) {
   })
 }
 
-// Runs a command, and makes a change just before one of its file operations. There's a run for
-// each.
-fn run_with_change(command: Str, change: concurrent fn()) -> CommandResult {
-  operation = each(1..=100)
-  (done, changed) =
-    sim.pause_at_file_operation(operation, 1m, () => run_command(command), _ => change())
-  if operation == 100 { expect changed is none }  // So no operation was left out.
-  done
-}
-
 fn moved_failure(folder: Str, file: Str) -> CommandResult {
   failure(
     "the folder \"{folder}\" has changed since it was listed: "
@@ -830,7 +830,10 @@ test "a folder that's renamed at any point is stored, or is named in a failure" 
   photo = "{from}/1.jpg"
   with_volume([(photo[..], "precious"), ("a.ie/cache/page", "")], () => {
     packed = read_file_bytes("v")
-    done = run_with_change("{command} {image} sites", () => move("sites/{from}", "sites/{to}"))
+    done = run_with_change("{command} {image} sites", each_operation(), () => {
+      move("sites/{from}", "sites/{to}")
+    })
+
     if done.exit_code == 0 {
       expect [from, to].count(at => run_command("cat {image} {at}/1.jpg").stdout == "precious") == 1
     } else {
@@ -843,7 +846,10 @@ test "a folder that's renamed at any point is stored, or is named in a failure" 
 test "a site that's renamed at any point is stored, or is named in a failure" with scenarios {
   set_time_limit(120s)
   with_volume([("a.ie/album/1.jpg", "precious")], () => {
-    done = run_with_change("update v sites", () => move("sites/a.ie", "sites/z.ie"))
+    done = run_with_change("update v sites", each_operation(), () => {
+      move("sites/a.ie", "sites/z.ie")
+    })
+
     if done.exit_code != 0 {
       expect done == moved_failure("sites/a.ie", "sites/a.ie/album/1.jpg")
     }
@@ -857,7 +863,8 @@ test "a file that's added at any point fails nothing, even beside the volume" wi
   command = each("update sites/a.ie/v sites", "pack sites/a.ie/w sites")
   with_volume([("a.ie/f", "one")], () => {
     move("v", "sites/a.ie/v")
-    expect run_with_change(command, () => write_file("sites/a.ie/new", "two")).exit_code == 0
+    done = run_with_change(command, each_operation(), () => write_file("sites/a.ie/new", "two"))
+    expect done.exit_code == 0
   })
 }
 
@@ -866,7 +873,7 @@ test "a file that's replaced partway through its copy fails the update" with sce
   with_volume([("a.ie/f", "one")], () => {
     write_file("new/c.ie/db", blocks("x".repeat(64)) + "last")
     write_file("newdb", "new")
-    done = run_with_change("update v new", () => {
+    done = run_with_change("update v new", each_operation(), () => {
       if image_has("xxxx") and not image_has("last") { move("newdb", "new/c.ie/db") }
     })
 
@@ -900,7 +907,7 @@ fn Replacement.make(self, top: Str) {
 test "at any point where writing to a file fails a command, so does replacing it" with scenarios {
   set_time_limit(120s)
   (command, given) = each(("pack", "one"), ("update", "one"), ("update", "two"))
-  (replacement, operation) = (each(Replacement.all), each(1..=80))
+  (replacement, at) = (each(Replacement.all), each_operation(80))
   with_volume([("a.ie/f", "one")], () => {
     for top in ["written", "replaced"] {
       write_file("{top}/a.ie/f", given)
@@ -908,21 +915,13 @@ test "at any point where writing to a file fails a command, so does replacing it
     }
 
     before = run_command("sums replaced.img")
-    (written, edited) = sim.pause_at_file_operation(
-      operation,
-      1m,
-      () => run_command("{command} written.img written"),
-      _ => write_file("written/a.ie/f", "longer"),
-    )
+    written = run_with_change("{command} written.img written", at, () => {
+      write_file("written/a.ie/f", "longer")
+    })
 
-    (replaced, _) = sim.pause_at_file_operation(
-      operation,
-      1m,
-      () => run_command("{command} replaced.img replaced"),
-      _ => replacement.make("replaced"),
-    )
+    replaced =
+      run_with_change("{command} replaced.img replaced", at, () => { replacement.make("replaced") })
 
-    if operation == 80 { expect edited is none }  // So no operation was left out.
     if written.exit_code != 0 or replaced.exit_code != 0 {
       expect replaced.exit_code == 1 and replaced.stderr.contains("\"replaced/a.ie/f\"")
       expect run_command("sums replaced.img") == before
