@@ -25,6 +25,15 @@ fn three_sites() -> List<(Str, Text)> {
   ]
 }
 
+// Each file has one block several times over.
+fn repeating_sites() -> List<(Str, Text)> {
+  [
+    ("a.ie/db", blocks("a00") + "end a\n"),
+    ("b.ie/db", blocks("b0000") + "end b\n"),
+    ("c.ie/db", blocks("c0000") + "end c\n"),
+  ]
+}
+
 // On the merged sites, these change a file that others share, keep one, reuse a free stretch and
 // make the volume grow.
 fn new_files() -> List<(Str, Text)> {
@@ -971,14 +980,8 @@ test "however a wipe fails, its message is true, and following it erases the sit
   })
 }
 
-test "repeated blocks, a deep folder, an unknown site and a volume inside a site" with scenarios {
-  files: List<(Str, Text)> = [
-    ("a.ie/db", blocks("a00") + "end a\n"),
-    ("b.ie/db", blocks("b0000") + "end b\n"),
-    ("c.ie/db", blocks("c0000") + "end c\n"),
-  ]
-
-  with_volume(files, () => {
+test "a block that repeats is shared within a file and between files" with scenarios {
+  with_volume(repeating_sites(), () => {
     expect run_command("dedupe v --min-run 2").stdout == """
       Site   Blocks  Freed  Recovered
       a.ie        4      0        0 B
@@ -992,6 +995,12 @@ test "repeated blocks, a deep folder, an unknown site and a volume inside a site
       Scanned:      1 pass, with a table of 408 B
 
       """
+  })
+}
+
+test "an update stores a file that's 200 folders down" with scenarios {
+  with_volume(repeating_sites(), () => {
+    expect run_command("dedupe v --min-run 2").exit_code == 0
     deep = "x.ie/{"d/".repeat(200)}f"
     write_file("deep/{deep}", "hi")
     expect run_command("update v deep").stdout == """
@@ -1005,6 +1014,16 @@ test "repeated blocks, a deep folder, an unknown site and a volume inside a site
 
       """
     expect run_command("cat v {deep}") == CommandResult { stdout: "hi" }
+  })
+}
+
+test "a wipe that names a site that has already left changes nothing" with scenarios {
+  with_volume(repeating_sites(), () => {
+    write_file("new/x.ie/f", "hi")
+    for command in ["dedupe v --min-run 2", "update v new"] {
+      expect run_command(command).exit_code == 0
+    }
+
     expect run_command("remove v a.ie").stdout == """
       Site   Added  Changed  Removed  Kept  Written  Freed
       a.ie       0        0        1     0        0      2
@@ -1019,10 +1038,13 @@ test "repeated blocks, a deep folder, an unknown site and a volume inside a site
     expect run_command("remove v a.ie --wipe")
       == failure("the volume has no site a.ie\n{wipe_advice}")
     expect read_file_bytes("v") == removed
+  })
+}
 
-    write_file("own/a.ie/album/1.jpg", "precious\n")
-    expect run_command("pack own/a.ie/album/v own") == CommandResult {}
-    expect run_command("update own/a.ie/album/v own") == CommandResult {
+test "a volume that lies deep in one of its own sites is skipped" with scenarios {
+  with_volume([("a.ie/album/1.jpg", "precious\n")], () => {
+    expect run_command("pack sites/a.ie/album/v sites") == CommandResult {}
+    expect run_command("update sites/a.ie/album/v sites") == CommandResult {
       stdout: """
         Site   Added  Changed  Removed  Kept  Written  Freed
         a.ie       0        0        0     1        0      0
