@@ -8,14 +8,14 @@ import server/scenarios {
 import ./model { Model, ModelFile }
 
 // Returns a file's contents, with a whole block for each letter.
-fn blocks(letters: Str) -> Text {
+pub fn blocks(letters: Str) -> Text {
   var contents = ""
   for letter in letters.chars { contents.add("{letter}".repeat(4096)) }
   contents
 }
 
 // The second site has one whole file to share, and a run of three. The third has a run of two.
-fn three_sites() -> List<(Str, Text)> {
+pub fn three_sites() -> List<(Str, Text)> {
   [
     ("a.ie/db", blocks("xabcy")),
     ("a.ie/index", "hello"),
@@ -26,7 +26,7 @@ fn three_sites() -> List<(Str, Text)> {
 }
 
 // Each file has one block several times over.
-fn repeating_sites() -> List<(Str, Text)> {
+pub fn repeating_sites() -> List<(Str, Text)> {
   [
     ("a.ie/db", blocks("a00") + "end a\n"),
     ("b.ie/db", blocks("b0000") + "end b\n"),
@@ -36,12 +36,12 @@ fn repeating_sites() -> List<(Str, Text)> {
 
 // On the merged sites, these change a file that others share, keep one, reuse a free stretch and
 // make the volume grow.
-fn new_files() -> List<(Str, Text)> {
+pub fn new_files() -> List<(Str, Text)> {
   [("a.ie/db", blocks("xaBcy")), ("a.ie/index", "hello"), ("d.ie/db", blocks("de"))]
 }
 
 // Runs a scene on a machine where these files, named as SITE/PATH, are packed in the volume `v`.
-fn with_volume(files: [(Str, Text)], scene: fn()) {
+pub fn with_volume(files: [(Str, Text)], scene: fn()) {
   scenarios.run(main, autostart: false, () => {
     write_files("sites", files)
     expect run_command("pack v sites") == CommandResult {}
@@ -50,120 +50,55 @@ fn with_volume(files: [(Str, Text)], scene: fn()) {
 }
 
 // Runs a scene on three_sites, merged so that each shares blocks with a.ie.
-fn with_merged_sites(scene: fn()) {
+pub fn with_merged_sites(scene: fn()) {
   with_volume(three_sites(), () => {
     expect run_command("dedupe v --min-run 2").exit_code == 0
     scene()
   })
 }
 
-fn write_files(folder: Str, files: [(Str, Text)]) {
+pub fn write_files(folder: Str, files: [(Str, Text)]) {
   for (name, contents) in files { write_file("{folder}/{name}", contents) }
 }
 
-fn expect_contents(files: [(Str, Text)]) {
+pub fn expect_contents(files: [(Str, Text)]) {
   for (name, contents) in files {
     expect run_command("cat v {name}") == CommandResult { stdout: contents }
   }
 }
 
-fn image_has(text: Str) -> Bool {
+pub fn image_has(text: Str) -> Bool {
   (read_file_bytes("v") else panic("it's there")).contains(text)
 }
 
-fn number_after(label: Str, text: Str, column: Size) -> Int {
+pub fn number_after(label: Str, text: Str, column: Size) -> Int {
   line = text.lines().first_where(each => each.starts_with(label)) else panic("it has no {label}")
   line.words().list()[column].to_int() else panic("it isn't a number")
 }
 
-fn failure(message: Str) -> CommandResult {
+pub fn failure(message: Str) -> CommandResult {
   CommandResult { exit_code: 1, stderr: "runmerge: {message}\n" }
 }
 
-fn dry_run(report: Str) -> CommandResult {
+pub fn dry_run(report: Str) -> CommandResult {
   CommandResult { stdout: "{report}This was a dry run, so nothing was changed.\n" }
 }
 
 // One of a command's file operations, counted from 1.
-data Operation { number: Int, is_last_tried: Bool }
+pub data Operation { number: Int, is_last_tried: Bool }
 
 // The test is run once for each. `count` has to be more than the command makes.
-fn each_operation(count: Int = 100) -> Operation {
+pub fn each_operation(count: Int = 100) -> Operation {
   number = each(1..=count)
   Operation { number, is_last_tried: number == count }
 }
 
 // Runs a command, and makes a change just before this operation.
-fn run_with_change(command: Str, at: Operation, change: concurrent fn()) -> CommandResult {
+pub fn run_with_change(command: Str, at: Operation, change: concurrent fn()) -> CommandResult {
   (done, changed) =
     sim.pause_at_file_operation(at.number, 1m, () => run_command(command), _ => change())
   if at.is_last_tried { expect changed is none }  // So no operation was left out.
   done
-}
-
-test "packed files read back, whatever their size" with scenarios {
-  files = [
-    ("a.ie/empty", ""),
-    ("a.ie/deep/er/short", "hello"),
-    ("a.ie/exact", blocks("ab")),
-    ("b.ie/long", blocks("abcdefg".repeat(10)) + "tail"),
-  ]
-
-  with_volume(files, () => {
-    expect_contents(files)
-    expect run_command("cat v b.ie/exact") == failure("the volume has no file b.ie/exact")
-    expect run_command("cat v a.ie") == failure("the volume has no file a.ie")
-  })
-}
-
-test "pack names what it skips, and never replaces a file" with scenarios {
-  with_volume([("a.ie/f", "one")], () => {
-    write_file("sites/loose", "two")
-    skipped = "runmerge: skipped loose: it isn't in a site's folder\n"
-    expect run_command("pack w sites") == CommandResult { stderr: skipped }
-
-    write_file("other/a.ie/f", "three")
-    expect run_command("pack v other") == failure("\"v\": it already exists")
-    expect_contents([("a.ie/f", "one")])
-  })
-}
-
-test "a damaged volume is refused" with scenarios {
-  with_volume([("a.ie/f", "one")], () => {
-    var image = read_file_bytes("v") else panic("it was just packed")
-    write_file("short", image[..image.size - 1])
-    write_file("text", "hello")
-    image[image.size - 1] ^= 1
-    write_file("flipped", image)
-
-    for (name, reason) in [
-      ("short", "it has been cut short"),
-      ("text", "it isn't a volume, or was never finished"),
-      ("flipped", "its catalog is damaged"),
-    ] {
-      expect run_command("cat {name} a.ie/f") == failure("the volume can't be used: {reason}")
-    }
-  })
-}
-
-test "status, list and sums describe a volume" with scenarios {
-  with_volume([("a.ie/f", blocks("ab") + "c"), ("b.ie/g", "")], () => {
-    expect run_command("status v").stdout == """
-      Sites:     2
-      Files:     2
-      Extents:   1
-      Contents:  3 blocks (12.0 KiB)
-      Used:      3 blocks (12.0 KiB)
-      Free:      0 blocks (0 B)
-
-      """
-    expect run_command("list v").stdout == "a.ie/f\t8193\t0-2\nb.ie/g\t0\t\n"
-    expect run_command("sums v").stdout == """
-      9fda7335478fcdf096fc37da3300545a8bf1d0ed6db8b04d33089821d53b75ab  a.ie/f
-      e3b0c44298fc1c149afbf4c8996fb92427ae41e4649b934ca495991b7852b855  b.ie/g
-
-      """
-  })
 }
 
 const first_report = """
@@ -408,14 +343,6 @@ test "two commands at once act as if one ran after the other" with scenarios {
   with_volume(three_sites(), () => {
     write_files("new", new_files())
     check_concurrent(first.arguments, second.arguments, reads: ["list v", "sums v"])
-  })
-}
-
-test "a pack that fails leaves no volume behind" with scenarios {
-  with_volume(three_sites(), () => {
-    scenarios.main_host().edit_disk(disk => disk.free_bytes = 20_000)
-    expect run_command("pack w sites").exit_code == 1
-    expect read_file_bytes("w") is none
   })
 }
 
