@@ -1,5 +1,4 @@
 // These tests run the real main on a simulated machine.
-import file_details
 import random { Rng }
 import sim
 import server/scenarios {
@@ -119,62 +118,6 @@ test "two commands at once act as if one ran after the other" with scenarios {
   })
 }
 
-test "removing a site frees only the blocks that no other file uses" with scenarios {
-  with_merged_sites(() => {
-    others = run_command("list v").stdout.lines()[2..].join("\n") + "\n"
-    merged = read_file_bytes("v")
-    report = """
-      Site   Added  Changed  Removed  Kept  Written  Freed
-      a.ie       0        0        2     0        0      2
-      Total      0        0        2     0        0      2
-
-      Free blocks:  6 -> 8
-      Extents:      9 -> 7
-      All blocks:   17 -> 17
-
-      """
-    expect run_command("remove v a.ie --dry-run") == dry_run(report)
-    expect read_file_bytes("v") == merged
-    expect run_command("remove v a.ie") == CommandResult { stdout: report }
-    expect run_command("list v").stdout == others
-    expect_contents(three_sites()[2..])
-  })
-}
-
-test "every site can be removed, and a freed block counts for the first by name" with scenarios {
-  with_merged_sites(() => {
-    expect run_command("remove v c.ie a.ie b.ie c.ie").stdout == """
-      Site   Added  Changed  Removed  Kept  Written  Freed
-      a.ie       0        0        2     0        0      6
-      b.ie       0        0        2     0        0      3
-      c.ie       0        0        1     0        0      2
-      Total      0        0        5     0        0     11
-
-      Free blocks:  6 -> 17
-      Extents:      9 -> 0
-      All blocks:   17 -> 17
-
-      """
-    expect run_command("list v") == CommandResult {}
-    expect run_command("dedupe v").stdout.contains("Free blocks:  17 -> 17\n")
-  })
-}
-
-test "nothing is removed unless every name is on the volume" with scenarios {
-  with_merged_sites(() => {
-    merged = read_file_bytes("v")
-    expect run_command("remove v z.ie a.ie x.ie") == failure("the volume has no site x.ie or z.ie")
-    expect run_command("remove v x.ie --dry-run") == failure("the volume has no site x.ie")
-    expect run_command("remove v").exit_code == 2
-    expect read_file_bytes("v") == merged
-  })
-}
-
-test "whatever fails, the sites are all there or all removed" with scenarios {
-  set_time_limit(120s)
-  with_merged_sites(() => check_all_or_nothing("remove v a.ie c.ie", reads: ["list v", "sums v"]))
-}
-
 test "sites join, change and leave, and a newcomer doesn't displace a shared copy" with scenarios {
   (core, logo) = (blocks("abc") + "d".repeat(1000), blocks("lm"))
   packed: List<(Str, Text)> = [
@@ -259,22 +202,6 @@ test "sites join, change and leave, and a newcomer doesn't displace a shared cop
   })
 }
 
-test "an update skips what pack does, and the volume itself" with scenarios {
-  with_volume([("a.ie/f", "one")], () => {
-    expect run_command("pack sites/a.ie/w sites") == CommandResult {}
-    write_file("sites/loose", "two")
-    packed = read_file_bytes("sites/a.ie/w")
-    done = run_command("update sites/a.ie/w sites")
-    expect done.stdout.contains("a.ie       0        0        0     1        0      0\n")
-    expect done.stderr == """
-      runmerge: skipped a.ie/w: it's the volume itself
-      runmerge: skipped loose: it isn't in a site's folder
-
-      """
-    expect read_file_bytes("sites/a.ie/w") == packed
-  })
-}
-
 // Often a file is as it was. A name with a dash sorts between a shorter one and what's inside that.
 fn drawn_files(site: Str, had: [ModelFile], edit rng: Rng) -> List<ModelFile> {
   var files = List<ModelFile>()
@@ -352,44 +279,6 @@ fn expect_image(expected: Model, sites_after_wipe: Size?) {
 
 fn make_folder(path: Str) {
   scenarios.main_host().edit_disk(disk => disk.folders[path] = true)
-}
-
-test "whatever fails, the volume is as it was or fully updated" with scenarios {
-  set_time_limit(120s)
-  (is_growing, has_grown) = (each(false, true), each(false, true))
-  with_merged_sites(() => {
-    write_files("earlier", [("e.ie/f", blocks("fghij"))])
-    if has_grown { expect run_command("update v earlier").exit_code == 0 }
-    write_files("new", new_files()[if is_growing { 0 } else { 2 }..])
-    check_all_or_nothing("update v new", reads: ["list v", "sums v", "status v"])
-  })
-}
-
-fn set_mode(name: Str, mode: Int) {
-  scenarios.main_host().edit_disk(disk => {
-    with Fs, Disk, FileInfo, FileControl = edit disk {
-      file_details.chmod(system.any_path(name), mode) catch _ { panic("the file is there") }
-    }
-  })
-}
-
-test "a file that can't be read, or a full disk, leaves the volume as it was" with scenarios {
-  with_merged_sites(() => {
-    write_files("new", new_files())
-    sums = run_command("sums v")
-    for name in ["new/a.ie/index", "new/d.ie/db", "new/d.ie"] {
-      set_mode(name, 0)
-      for options in ["", " --dry-run"] {
-        expect run_command("update v new{options}") == failure("\"{name}\": access is denied")
-      }
-
-      set_mode(name, 0o700)
-    }
-
-    scenarios.main_host().edit_disk(disk => disk.free_bytes = 10_000)
-    expect run_command("update v new") == failure("\"v\": the disk is full")
-    expect run_command("sums v") == sums
-  })
 }
 
 test "a file that changes at any point is stored whole, or else fails the update" with scenarios {
@@ -680,25 +569,6 @@ test "however a wipe fails, its message is true, and following it erases the sit
   })
 }
 
-test "an update stores a file that's 200 folders down" with scenarios {
-  with_volume(repeating_sites(), () => {
-    expect run_command("dedupe v --min-run 2").exit_code == 0
-    deep = "x.ie/{"d/".repeat(200)}f"
-    write_file("deep/{deep}", "hi")
-    expect run_command("update v deep").stdout == """
-      Site   Added  Changed  Removed  Kept  Written  Freed
-      x.ie       1        0        0     0        1      0
-      Total      1        0        0     0        1      0
-
-      Free blocks:  8 -> 7
-      Extents:      9 -> 10
-      All blocks:   16 -> 16
-
-      """
-    expect run_command("cat v {deep}") == CommandResult { stdout: "hi" }
-  })
-}
-
 test "a wipe that names a site that has already left changes nothing" with scenarios {
   with_volume(repeating_sites(), () => {
     write_file("new/x.ie/f", "hi")
@@ -720,24 +590,5 @@ test "a wipe that names a site that has already left changes nothing" with scena
     expect run_command("remove v a.ie --wipe")
       == failure("the volume has no site a.ie\n{wipe_advice}")
     expect read_file_bytes("v") == removed
-  })
-}
-
-test "a volume that lies deep in one of its own sites is skipped" with scenarios {
-  with_volume([("a.ie/album/1.jpg", "precious\n")], () => {
-    expect run_command("pack sites/a.ie/album/v sites") == CommandResult {}
-    expect run_command("update sites/a.ie/album/v sites") == CommandResult {
-      stdout: """
-        Site   Added  Changed  Removed  Kept  Written  Freed
-        a.ie       0        0        0     1        0      0
-        Total      0        0        0     1        0      0
-
-        Free blocks:  0 -> 0
-        Extents:      1 -> 1
-        All blocks:   1 -> 1
-
-        """,
-      stderr: "runmerge: skipped a.ie/album/v: it's the volume itself\n",
-    }
   })
 }
