@@ -19,6 +19,12 @@ pub fn three_sites() -> List<(Str, Text)> {
   ]
 }
 
+// b.ie has a copy of a.ie's page, and a file that's just the page's first block.
+pub fn copied_page() -> List<(Str, Text)> {
+  page = blocks("x") + "end\n"
+  [("a.ie/empty", ""), ("a.ie/page", page), ("b.ie/copy", page), ("b.ie/head", blocks("x"))]
+}
+
 // Each file has one block several times over.
 pub fn repeating_sites() -> List<(Str, Text)> {
   [

@@ -1,8 +1,11 @@
 // `dedupe`.
 import random
-import server/scenarios { CommandResult, check_all_or_nothing, read_file_bytes, run_command }
+import server/scenarios {
+  CommandResult, check_all_or_nothing, read_file_bytes, run_command, write_file,
+}
 import ../main {
-  blocks, expect_contents, failure, number_after, repeating_sites, three_sites, with_volume,
+  blocks, copied_page, dry_run, expect_contents, failure, number_after, repeating_sites,
+  three_sites, with_volume,
 }
 
 const first_report = """
@@ -58,6 +61,23 @@ test "the smallest allowance takes more passes to make the same volume" with sce
 test "a volume with no blocks has nothing to merge" with scenarios {
   with_volume([("a.ie/empty", "")], () => {
     expect run_command("dedupe v").stdout.contains("Free blocks:  0 -> 0\n")
+  })
+}
+
+test "at a minimum of one, a file's only block is shared with a longer file" with scenarios {
+  with_volume(copied_page(), () => {
+    expect run_command("dedupe v --min-run 1 --dry-run") == dry_run("""
+      Site   Blocks  Freed  Recovered
+      a.ie        2      0        0 B
+      b.ie        3      3   12.0 KiB
+      Total       5      3   12.0 KiB
+
+      Free blocks:  0 -> 3
+      Extents:      3 -> 3
+      Repointed:    1 whole file, and runs in 1 more
+      Scanned:      1 pass, with a table of 144 B
+
+      """)
   })
 }
 
@@ -234,6 +254,15 @@ test "bad options and a missing volume are refused" with scenarios {
 
     expect run_command("dedupe w") == failure("\"w\": no such file or folder")
     expect read_file_bytes("w") is none
+  })
+}
+
+test "a file that isn't a volume is refused, and left alone" with scenarios {
+  with_volume(copied_page(), () => {
+    write_file("notes.txt", "not an image\n")
+    expect run_command("dedupe notes.txt")
+      == failure("the volume can't be used: it isn't a volume, or was never finished")
+    expect scenarios.read_file("notes.txt") == "not an image\n"
   })
 }
 

@@ -1,6 +1,6 @@
 // `pack`, and the commands that read back what it stored.
 import server/scenarios { CommandResult, read_file_bytes, run_command, write_file }
-import ../main { blocks, expect_contents, failure, three_sites, with_volume }
+import ../main { blocks, copied_page, expect_contents, failure, three_sites, with_volume }
 
 test "packed files read back, whatever their size" with scenarios {
   files = [
@@ -54,6 +54,21 @@ test "status, list and sums describe a volume" with scenarios {
       e3b0c44298fc1c149afbf4c8996fb92427ae41e4649b934ca495991b7852b855  b.ie/g
 
       """
+  })
+}
+
+test "a packed volume shares nothing, and each file is only in its own site" with scenarios {
+  with_volume(copied_page(), () => {
+    expect run_command("status v").stdout == """
+      Sites:     2
+      Files:     4
+      Extents:   3
+      Contents:  5 blocks (20.0 KiB)
+      Used:      5 blocks (20.0 KiB)
+      Free:      0 blocks (0 B)
+
+      """
+    expect run_command("cat v a.ie/copy") == failure("the volume has no file a.ie/copy")
   })
 }
 

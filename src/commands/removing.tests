@@ -1,6 +1,8 @@
 // `remove`, without `--wipe`.
 import server/scenarios { CommandResult, check_all_or_nothing, read_file_bytes, run_command }
-import ../main { dry_run, expect_contents, failure, three_sites, with_merged_sites }
+import ../main {
+  copied_page, dry_run, expect_contents, failure, three_sites, with_merged_sites, with_volume,
+}
 
 test "removing a site frees only the blocks that no other file uses" with scenarios {
   with_merged_sites(() => {
@@ -40,6 +42,29 @@ test "every site can be removed, and a freed block counts for the first by name"
       """
     expect run_command("list v") == CommandResult {}
     expect run_command("dedupe v").stdout.contains("Free blocks:  17 -> 17\n")
+  })
+}
+
+test "an empty file counts as removed, and frees nothing" with scenarios {
+  with_volume(copied_page(), () => {
+    expect run_command("remove v b.ie a.ie").stdout == """
+      Site   Added  Changed  Removed  Kept  Written  Freed
+      a.ie       0        0        2     0        0      2
+      b.ie       0        0        2     0        0      3
+      Total      0        0        4     0        0      5
+
+      Free blocks:  0 -> 5
+      Extents:      3 -> 0
+      All blocks:   5 -> 5
+
+      """
+  })
+}
+
+test "with no site, remove suggests --wipe" with scenarios {
+  with_volume(copied_page(), () => {
+    done = run_command("remove v")
+    expect done.exit_code == 2 and done.stdout == "" and done.stderr.contains("--wipe")
   })
 }
 
