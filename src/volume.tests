@@ -4,6 +4,113 @@ import ./allocator { Allocator }
 
 with Fs, Disk, FileInfo, FileControl = FakeDisk.new()
 
+type FileBlocks = Int where 0 <= it <= 9
+type NameBlocks = Int where 0 <= it <= 2
+
+// Gives the sample's file new bytes. A long name makes the catalog take several blocks.
+data Rewrite { blocks: FileBlocks, name_blocks: NameBlocks = 0, letter: u8 = 1 }
+
+// No two of the blocks are alike.
+fn Rewrite.bytes(self) -> List<u8> {
+  List.filled_by(@blocks, n => List.filled(block_size, @letter +% u8(n))).flatten()
+}
+
+// The sample's blocks all differ, so its file's bytes show which map it has.
+fn sample_block(block: Block) -> List<u8> { List.filled(block_size, u8(200 + block)) }
+
+// Makes the volume `v`, with one file of four blocks.
+fn create_sample() {
+  create("v", add => {
+    for block in 0..4 { add(sample_block(Block(block))) }
+    file = catalog.File { path: "f", size: 4 * block_size }
+    sites = [catalog.Site { name: "a.ie", files: [file] }]
+    Catalog { sites: copy sites, map: [0, 1, 2, 3], block_count: 4 }
+  })
+}
+
+// Does to the image what a merge does.
+fn merge(map: [Block]) {
+  var opened = open_to_edit("v")
+  if opened.catalog.map != map { opened.commit(map) }
+}
+
+// Does to the image what an update does.
+fn rewrite(how: Rewrite) {
+  var opened = open_to_edit("v")
+  var room = Allocator.new(opened.catalog.map, opened.catalog.block_count)
+  first = room.place(how.blocks)?.first else panic("it's small")
+  path = "f".repeat(how.name_blocks * block_size + 1)
+  file = catalog.File { path, size: how.blocks * block_size }
+  next = Catalog {
+    sites: [catalog.Site { name: "a.ie", files: [file] }],
+    map: List.filled_by(how.blocks, n => Block(first + n)),
+    block_count: room.block_count,
+  }
+
+  opened.replace(next, write => write(first, how.bytes()))
+}
+
+fn wipe() { open_to_edit("v").wipe() }
+
+fn stored_bytes() -> List<u8> {
+  opened = open_to_read("v")
+  opened.read_blocks(opened.catalog.map)
+}
+
+type SampleBlock = u32 where it < 4
+
+// A merge is only for a sample that hasn't been rewritten.
+type Action = merge([SampleBlock; 4]) | rewrite(Rewrite) | wipe
+
+fn Action.run(self) {
+  match self {
+    :merge(map) => merge(map.map(block => Block(block)))
+    :rewrite(how) => rewrite(how)
+    :wipe => wipe()
+  }
+}
+
+// The bytes that it gives the file, or none if it leaves them alone.
+fn Action.new_bytes(self) -> List<u8>? {
+  match self {
+    :merge(map) => map.flat_map(block => sample_block(block))
+    :rewrite(how) => how.bytes()
+    :wipe => none
+  }
+}
+
+type ChangeCount = Int where 0 <= it < 24
+
+// What goes wrong, after this many writes, syncs and other changes.
+type Mishap = nothing | power_cut(ChangeCount) | disk_error(ChangeCount)
+
+data Attempt { action: Action, mishap: Mishap }
+
+// After each attempt, the file has to have the last bytes that were saved, or some that were tried
+// since. Returns those that it may have at the end.
+fn make_attempts(attempts: [Attempt], seed: Int) -> List<List<u8>> {
+  Disk.garbles_torn_writes = true
+  var allowed: List<List<u8>> = [stored_bytes()]
+  for n, attempt in attempts {
+    if attempt.mishap is :power_cut(changes) { Disk.power_loss_after = changes }
+    if attempt.mishap is :disk_error(changes) { Disk.failing_changes = [changes] }
+    tried = attempt.action.new_bytes()
+    if tried is some(bytes) { allowed.push(bytes) }
+    {
+      attempt.action.run()
+      if tried is some(bytes) { allowed = [bytes] }
+    } catch io.Error(_) {
+      expect attempt.mishap is not :nothing
+    }
+
+    Disk.failing_changes = []
+    if attempt.mishap is :power_cut(_) { Disk.restart(seed + n) }
+    expect allowed.has(stored_bytes())
+  }
+
+  allowed
+}
+
 fn sample_header() -> Header {
   Header { generation: 7, block_count: 3, catalog_at: 20480, catalog_size: 9, catalog_checksum: 5 }
 }
@@ -24,16 +131,6 @@ test "a header that's cut short, or has any bit flipped, is refused" {
   }
 }
 
-// Makes the volume `v`, with one file of four blocks.
-fn create_sample() {
-  create("v", add => {
-    add([u8(0); 4 * block_size])
-    file = catalog.File { path: "f", size: 4 * block_size }
-    sites = [catalog.Site { name: "a.ie", files: [file] }]
-    Catalog { sites: copy sites, map: [0, 1, 2, 3], block_count: 4 }
-  })
-}
-
 // Whoever opens the file while they may can go on reading it, whatever its mode becomes.
 test "only its owner can open a new volume, from the moment that it has a name" {
   Disk.snapshot_at = each(1..=5)
@@ -52,59 +149,30 @@ test "a power cut that garbles the write in progress doesn't destroy a new volum
   expect open_to_read("v").catalog.map == [0, 1, 2, 3]
 }
 
-type SampleBlock = u32 where it < 4
-type ChangeCount = Int where 0 <= it < 12
-
-// What goes wrong, after this many writes, syncs and other changes.
-type Mishap = nothing | power_cut(ChangeCount) | disk_error(ChangeCount)
-
-data Attempt { map: [SampleBlock; 4], mishap: Mishap }
-
-// Does to the image what a merge does, and returns whether that succeeded.
-fn try_to_save(map: [Block]) -> Bool {
-  {
-    var opened = open_to_edit("v")
-    if opened.catalog.map != map { opened.commit(map) }
-  } catch io.Error(_) {
-    return false
-  }
-
-  true
-}
-
+// Neither the attempts nor a power cut after them may lose the file.
 fn expect_nothing_lost(attempts: [Attempt], seed: Int) {
-  Disk.garbles_torn_writes = true
-  var allowed: List<List<Block>> = [[0, 1, 2, 3]]
-  for n, attempt in attempts {
-    map = attempt.map.map(block => Block(block))
-    if attempt.mishap is :power_cut(changes) { Disk.power_loss_after = changes }
-    if attempt.mishap is :disk_error(changes) { Disk.failing_changes = [changes] }
-    if try_to_save(map) { allowed.clear() } else { expect attempt.mishap is not :nothing }
-    allowed.push(map)
-
-    Disk.failing_changes = []
-    if attempt.mishap is :power_cut(_) { Disk.restart(seed + n) }
-    expect allowed.has(open_to_read("v").catalog.map)
-  }
-
+  allowed = make_attempts(attempts, seed)
   Disk.restart(seed)
-  expect allowed.has(open_to_read("v").catalog.map)
+  expect allowed.has(stored_bytes())
 }
+
+// A merge makes fewer changes than an update, so a later mishap would miss it.
+type EarlyMishap = Mishap where it is :nothing | :power_cut(0..12) | :disk_error(0..12)
 
 test "through any mishaps, the map is the last one that was saved, or one that was tried since" (
-  attempts: [Attempt; 4],
+  drawn: [([SampleBlock; 4], EarlyMishap); 4],
   seed: u16,
 ) {
   create_sample()
-  expect_nothing_lost(attempts, seed)
+  expect_nothing_lost(drawn.map(((map, mishap)) => Attempt { action: :merge(map), mishap }), seed)
 }
 
 // The error hits the sync of the new header, or of its spare.
 test "a power cut is survived by the merge that follows a disk error" {
   set_time_limit(120s)
   create_sample()
-  failed = Attempt { map: [0, 1, 0, 1], mishap: :disk_error(each(6, 8)) }
-  cut = Attempt { map: [0, 0, 0, 0], mishap: :power_cut(each(0..12)) }
+  failed = Attempt { action: :merge([0, 1, 0, 1]), mishap: :disk_error(each(6, 8)) }
+  cut = Attempt { action: :merge([0, 0, 0, 0]), mishap: :power_cut(each(0..12)) }
   expect_nothing_lost([failed, cut], each(0..100))
 }
 
@@ -112,20 +180,22 @@ test "a power cut is survived while a merge mends a damaged header" {
   create_sample()
   at = each(0, block_size)
   Fs.files["v"][at + 9] ^= 1
-  expect_nothing_lost([Attempt { map: [0, 0, 0, 0], mishap: :power_cut(each(0..6)) }], each(0..30))
+  cut = Attempt { action: :merge([0, 0, 0, 0]), mishap: :power_cut(each(0..6)) }
+  expect_nothing_lost([cut], each(0..30))
 }
 
 test "damage to either header loses nothing, and the next merge mends it" {
   create_sample()
   maps: List<List<Block>> = [[0, 1, 2, 3], [0, 1, 0, 1], [0, 0, 0, 0]]
   merges = each(0..3)
-  for map in maps[1..=merges] { expect try_to_save(map) }
+  for map in maps[1..=merges] { merge(map) }
 
   whole = copy Fs.files["v"]
   at = each(0, block_size)
   Fs.files["v"][at + 9] ^= 1
   expect open_to_read("v").catalog.map == maps[merges]
-  expect try_to_save(maps[merges]) and Fs.files["v"] == whole
+  merge(maps[merges])
+  expect Fs.files["v"] == whole
 }
 
 // Earlier releases kept no spare. Its slot was empty, or had the header before the live one.
@@ -134,21 +204,22 @@ test "a volume with no spare header is read, and gets one" {
   var earlier = List.filled(header_size, u8(0)), map: List<Block> = [0, 1, 2, 3]
   if each(false, true) {
     (earlier, map) = (copy Fs.files["v"][..header_size], [0, 1, 0, 1])
-    expect try_to_save(map)
+    merge(map)
   }
 
   whole = copy Fs.files["v"]
   at = open_to_read("v").header.spare_offset()
   Fs.files["v"][at..at + header_size].copy_from(earlier)
   expect open_to_read("v").catalog.map == map
-  expect try_to_save(map) and Fs.files["v"] == whole
+  merge(map)
+  expect Fs.files["v"] == whole
 }
 
 test "a merge refuses a forged header whose generation can't go higher" {
   create_sample()
   forged = Header { ..open_to_read("v").header, generation: 1 << 56 }.encode()
   Fs.files["v"][..header_size].copy_from(forged)
-  expect try_to_save([0, 0, 0, 0]) fails Fault(_)
+  expect merge([0, 0, 0, 0]) fails Fault(_)
   expect open_to_read("v").catalog.map == [0, 1, 2, 3]
 }
 
@@ -157,40 +228,8 @@ test "whatever a header says, a merge either refuses the volume or saves its map
   real = open_to_read("v").header
   forged = each(drawn, Header { ..real, generation: drawn.generation }).encode()
   for at in [0, block_size] { Fs.files["v"][at..at + header_size].copy_from(forged) }
-  is_saved = try_to_save([0, 0, 0, 0]) catch Fault(_) { return }
-  expect is_saved and open_to_read("v").catalog.map == [0, 0, 0, 0]
-}
-
-type FileBlocks = Int where 0 <= it <= 9
-type NameBlocks = Int where 0 <= it <= 2
-type LongerCount = Int where 0 <= it < 24
-
-// Gives the sample's file new bytes. A long name makes the catalog take several blocks.
-data Rewrite { blocks: FileBlocks, name_blocks: NameBlocks = 0, letter: u8 = 1 }
-
-// No two of the blocks are alike.
-fn Rewrite.bytes(self) -> List<u8> {
-  List.filled_by(@blocks, n => List.filled(block_size, @letter +% u8(n))).flatten()
-}
-
-fn rewrite(how: Rewrite) {
-  var opened = open_to_edit("v")
-  var room = Allocator.new(opened.catalog.map, opened.catalog.block_count)
-  first = room.place(how.blocks)?.first else panic("it's small")
-  path = "f".repeat(how.name_blocks * block_size + 1)
-  file = catalog.File { path, size: how.blocks * block_size }
-  next = Catalog {
-    sites: [catalog.Site { name: "a.ie", files: [file] }],
-    map: List.filled_by(how.blocks, n => Block(first + n)),
-    block_count: room.block_count,
-  }
-
-  opened.replace(next, write => write(first, how.bytes()))
-}
-
-fn stored_bytes() -> List<u8> {
-  opened = open_to_read("v")
-  opened.read_blocks(opened.catalog.map)
+  merge([0, 0, 0, 0]) catch Fault(_) { return }
+  expect open_to_read("v").catalog.map == [0, 0, 0, 0]
 }
 
 test "a volume grows over its catalog, and reuses its free blocks" {
@@ -220,50 +259,24 @@ test "a full disk leaves the volume as it was, and gets back what its growth too
   expect stored_bytes() == how.bytes()
 }
 
-// As a Mishap, but an update makes more changes than a merge does.
-type Setback = nothing | power_cut(LongerCount) | disk_error(LongerCount)
-
-fn expect_no_bytes_lost(attempts: [(Rewrite, Setback)], seed: Int) {
-  Disk.garbles_torn_writes = true
-  var allowed: List<List<u8>> = [stored_bytes()]
-  for n, (how, setback) in attempts {
-    if setback is :power_cut(changes) { Disk.power_loss_after = changes }
-    if setback is :disk_error(changes) { Disk.failing_changes = [changes] }
-    {
-      rewrite(how)
-      allowed.clear()
-    } catch io.Error(_) {
-      expect setback is not :nothing
-    }
-
-    allowed.push(how.bytes())
-    Disk.failing_changes = []
-    if setback is :power_cut(_) { Disk.restart(seed + n) }
-    expect allowed.has(stored_bytes())
-  }
-
-  Disk.restart(seed)
-  expect allowed.has(stored_bytes())
-}
-
-test "through any setbacks, a file has the last bytes that were saved, or some tried since" (
-  attempts: [(Rewrite, Setback); 4],
+test "through any mishaps, a file has the last bytes that were saved, or some tried since" (
+  drawn: [(Rewrite, Mishap); 4],
   seed: u16,
 ) {
   create_sample()
-  expect_no_bytes_lost(attempts, seed)
+  expect_nothing_lost(drawn.map(((how, mishap)) => Attempt { action: :rewrite(how), mishap }), seed)
 }
 
 // New space whose sync failed stays unsaved even if it's written again, unless it's cut off first.
 test "what's saved after a disk error in a growing volume survives a power cut" {
   set_time_limit(120s)
   create_sample()
-  failed = (Rewrite { blocks: 8, letter: 20 }, Setback.disk_error(each(0..24)))
-  then = each(Setback.nothing, Setback.power_cut(each(0..24)))
-  expect_no_bytes_lost([failed, (Rewrite { blocks: each(0, 8) }, then)], each(0..3))
+  growth = Rewrite { blocks: 8, letter: 20 }
+  failed = Attempt { action: :rewrite(growth), mishap: :disk_error(each(0..24)) }
+  mishap = each(Mishap.nothing, Mishap.power_cut(each(0..24)))
+  then = Attempt { action: :rewrite(Rewrite { blocks: each(0, 8) }), mishap }
+  expect_nothing_lost([failed, then], each(0..3))
 }
-
-fn wipe() { open_to_edit("v").wipe() }
 
 // Whether the image is just its headers, the blocks that are in use and the live catalog, with
 // zeros between them.
@@ -308,34 +321,10 @@ test "a wipe counts and zeros every byte of a stretch that takes several writes"
   expect is_wiped() and open_to_read("v").count_nonzero(all) == 0
 }
 
-// A rewrite, or a wipe if there's none.
-data Step { rewrite: Rewrite?, setback: Setback = :nothing }
-
-// None of these steps may lose the file, and a wipe that follows them has to outlast a power cut.
-fn expect_wipe_lasts(steps: [Step], seed: Int) {
-  Disk.garbles_torn_writes = true
+// None of the attempts may lose the file, and a wipe that follows them has to outlast a power cut.
+fn expect_wipe_lasts(attempts: [Attempt], seed: Int) {
   Disk.truncate_always_writes = false
-  var allowed: List<List<u8>> = [stored_bytes()]
-  for n, step in steps {
-    if step.setback is :power_cut(changes) { Disk.power_loss_after = changes }
-    if step.setback is :disk_error(changes) { Disk.failing_changes = [changes] }
-    {
-      if step.rewrite is some(how) {
-        allowed.push(how.bytes())
-        rewrite(how)
-        allowed = [how.bytes()]
-      } else {
-        wipe()
-      }
-    } catch io.Error(_) {
-      expect step.setback is not :nothing
-    }
-
-    Disk.failing_changes = []
-    if step.setback is :power_cut(_) { Disk.restart(seed + n) }
-    expect allowed.has(stored_bytes())
-  }
-
+  _ = make_attempts(attempts, seed)
   bytes = stored_bytes()
   wipe()
   Disk.restart(seed)
@@ -343,11 +332,15 @@ fn expect_wipe_lasts(steps: [Step], seed: Int) {
 }
 
 test "whatever went wrong before, a wipe that succeeds outlasts a power cut" (
-  steps: [Step; 4],
+  drawn: [(Rewrite?, Mishap); 4],
   seed: u16,
 ) {
   create_sample()
-  expect_wipe_lasts(steps, seed)
+  attempts = drawn.map(((how, mishap)) => {
+    Attempt { action: if how is some(given) { :rewrite(given) } else { :wipe }, mishap }
+  })
+
+  expect_wipe_lasts(attempts, seed)
 }
 
 // The zeros and the cut of a wipe whose sync failed still read back.
@@ -357,8 +350,8 @@ test "a wipe outlasts a power cut even if it follows a wipe or a rewrite that fa
   rewrite(Rewrite { blocks: 9, name_blocks: 2 })
   rewrite(Rewrite { blocks: 2, name_blocks: 2 })
   if each(false, true) { rewrite(Rewrite { blocks: 1 }) }
-  failed = Step { rewrite: each(none, Rewrite { blocks: 0 }), setback: :disk_error(each(0..14)) }
-  expect_wipe_lasts([failed], each(0..3))
+  action = each(Action.wipe, Action.rewrite(Rewrite { blocks: 0 }))
+  expect_wipe_lasts([Attempt { action, mishap: :disk_error(each(0..14)) }], each(0..3))
 }
 
 test "a power cut at any step of a wipe spares the file, and another wipe finishes the job" {
@@ -367,5 +360,5 @@ test "a power cut at any step of a wipe spares the file, and another wipe finish
   rewrite(Rewrite { blocks: 9, name_blocks: 2 })
   rewrite(Rewrite { blocks: 2, name_blocks: 2 })
   if each(false, true) { rewrite(Rewrite { blocks: 1 }) }
-  expect_wipe_lasts([Step { rewrite: none, setback: :power_cut(each(0..9)) }], each(0..10))
+  expect_wipe_lasts([Attempt { action: :wipe, mishap: :power_cut(each(0..9)) }], each(0..10))
 }
