@@ -3,8 +3,8 @@ import random { Rng }
 import system { At, FakeDisk }
 import unix
 import ./pack { pack }
+import ./stored
 import ./update
-import ./volume
 
 with Fs, Disk, FileInfo, FileControl = FakeDisk.new()
 
@@ -32,13 +32,6 @@ fn make_deep_site(depth: Size, seed: Int) -> List<Text> {
   names.sorted()
 }
 
-fn stored_names() -> List<Text> {
-  var names = List<Text>()
-  volume.open_to_read("v").catalog
-    .each_file((site, file, _) => names.push("{site.name}/{file.path}"))
-  names
-}
-
 fn count_lookups() -> Int {
   Disk.open.calls.size
     + Disk.open_above.calls.size
@@ -55,7 +48,7 @@ test "the calls for each file and folder stay few, however deep it lies" {
   earlier = count_lookups()
   if is_update { _ = update.update("v", "sites", false) } else { pack("sites", "v") }
   expect count_lookups() - earlier <= 20 * (depth + names.size)
-  expect stored_names() == names
+  expect stored.names() == names
 }
 
 // These have the same size and date, so only their bytes tell them apart.
@@ -138,16 +131,6 @@ Customer is Fs {
   }
 }
 
-fn stored_texts(image: Path) -> List<Text> {
-  opened = volume.open_to_read(image)
-  var texts = List<Text>()
-  opened.catalog.each_file((_, file, span) => {
-    opened.read_file(file, span, bytes => texts.push(bytes.utf8_lossy()))
-  })
-
-  texts
-}
-
 test "however files and folders move, a command that succeeds has stored every file" (seed: u32) {
   (is_update, moves, chance) = (each(false, true), each(1, 2, 100), each(0.05, 0.3))
   goes_to_and_fro = each(false, true)
@@ -163,11 +146,11 @@ test "however files and folders move, a command that succeeds has stored every f
     if is_update { _ = update.update("v", "sites", false) } else { pack("sites", "v") }
   } catch e {
     expect "{e}".contains("\"sites")
-    if is_update { expect stored_texts("v") == ["a/a/f"] } else { expect not Fs.files.has("v") }
+    if is_update { expect stored.texts() == ["a/a/f"] } else { expect not Fs.files.has("v") }
     return
   }
 
-  expect Set.of(stored_texts("v")).has_all(Set.of(moving_files))
+  expect Set.of(stored.texts()).has_all(Set.of(moving_files))
 }
 
 // A disk whose clock is too coarse to show any change.
@@ -195,7 +178,7 @@ test "a move is seen even if it comes within one tick of the disk's clock" (seed
     return
   }
 
-  expect stored_texts("v").sorted() == moving_files
+  expect stored.texts().sorted() == moving_files
 }
 
 test "if the folders never stay still, the listing names one and gives up" {

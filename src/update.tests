@@ -1,5 +1,6 @@
 import system { FakeDisk }
 import ./pack
+import ./stored { StoredFile }
 
 with Fs, Disk, FileInfo, FileControl = FakeDisk.new()
 
@@ -28,21 +29,10 @@ fn pack_two_customers() {
   _ = dedupe.dedupe("v", 8, 4096, false)
 }
 
-// Each file's name and bytes, without its padding.
-fn stored_texts() -> List<Text> {
-  opened = volume.open_to_read("v")
-  var found = List<Text>()
-  opened.catalog.each_file((site, file, span) => opened.read_file(file, span, bytes => {
-    found.push("{site.name}/{file.path}: {bytes.utf8_lossy()}")
-  }))
-
-  found
-}
-
 test "a stopped wipe harms no site that's listed, and one that succeeds outlasts a power cut" {
   set_time_limit(120s)
   pack_two_customers()
-  before = stored_texts()
+  before = stored.files()
   (changes, is_power_cut, seed) = (each(0..=20), each(false, true), each(0..6))
   Disk.garbles_torn_writes = true
   if is_power_cut { Disk.power_loss_after = changes } else { Disk.failing_changes = [changes] }
@@ -56,11 +46,11 @@ test "a stopped wipe harms no site that's listed, and one that succeeds outlasts
   Disk.failing_changes = []
   if is_power_cut { Disk.restart(seed) }
   if not is_done {
-    names: List<Text> = if stored_texts() == before { ["gone.ie"] } else { [] }
+    names: List<Text> = if stored.files() == before { ["gone.ie"] } else { [] }
     _ = remove("v", names, true, false)
   }
 
   Disk.restart(seed)
-  expect stored_texts() == ["stay.ie/lib: shared"]
+  expect stored.files() == [StoredFile { name: "stay.ie/lib", text: "shared" }]
   for gone in ["secret", "gone.ie", "diary"] { expect not Fs.files["v"].contains(gone) }
 }
