@@ -17,7 +17,7 @@ pub const dry_run_line = "This was a dry run, so nothing was changed.\n"
 // Returns the report.
 pub fn dedupe(image: Path, min_run: MinRun, allowance: Allowance, is_dry_run: Bool) -> Text {
   // Every part of every file keeps its bytes.
-  claim before volume.Volume.commit(target, map) {
+  claim before volume.Volume.save_map(target, map) {
     every contents: List<u8> {
       if target.holds(contents) {
         map.size == target.catalog.map.size and every at, block in map {
@@ -27,12 +27,12 @@ pub fn dedupe(image: Path, min_run: MinRun, allowance: Allowance, is_dry_run: Bo
     }
   }
 
-  claim before volume.Volume.commit(target, map) {
+  claim before volume.Volume.save_map(target, map) {
     last survey.survey(_, _, _) returned surveyed
       and audit.is_safe(target.catalog.map, map, surveyed.labels) returned true
   }
 
-  claim before volume.Volume.commit(target, map) {
+  claim before volume.Volume.save_map(target, map) {
     audit.pays_for_extents(
       lay_out(target.catalog.sites),
       target.catalog.map,
@@ -43,7 +43,7 @@ pub fn dedupe(image: Path, min_run: MinRun, allowance: Allowance, is_dry_run: Bo
   }
 
   // Only identical files are shared, and runs that are long enough and pay for themselves.
-  claim before volume.Volume.commit(target, map) {
+  claim before volume.Volume.save_map(target, map) {
     last survey.survey(_, _, _) returned surveyed
       and shares_only_what_it_may(
         target.catalog,
@@ -55,14 +55,14 @@ pub fn dedupe(image: Path, min_run: MinRun, allowance: Allowance, is_dry_run: Bo
   }
 
   // A saved map leaves nothing for a second merge, which then saves nothing.
-  claim before volume.Volume.commit(target, map) {
+  claim before volume.Volume.save_map(target, map) {
     last survey.survey(_, _, _) returned surveyed
       and plan.is_settled(target.catalog.sites, map, surveyed.labels, min_run)
       and not plan.is_settled(target.catalog.sites, target.catalog.map, surveyed.labels, min_run)
   }
 
   // The report is of the change from the volume's old map to the one that's saved.
-  claim before volume.Volume.commit(target, map) {
+  claim before volume.Volume.save_map(target, map) {
     last report(was, _, reported, _) returned _ and was == target.catalog and reported.map == map
   }
 
@@ -70,20 +70,20 @@ pub fn dedupe(image: Path, min_run: MinRun, allowance: Allowance, is_dry_run: Bo
     last report(was, _, reported, _) returned shown
       and result == shown
       and (reported.map == was.map
-        or last volume.Volume.commit(_, map) returned _ and map == reported.map)
+        or last volume.Volume.save_map(_, map) returned _ and map == reported.map)
   }
 
   claim before Table.new(given, _) { given == allowance and Table.new.calls.size == 0 }
 
   claim if is_dry_run {
-    volume.open_to_edit never called and volume.Volume.commit never called
+    volume.open_to_edit never called and volume.Volume.save_map never called
   }
 
   claim never uses files except [
     files.read,
     io.File.lock,
     volume.open_to_edit,
-    volume.Volume.commit,
+    volume.Volume.save_map,
   ]
 
   var opened = if is_dry_run { volume.open_to_read(image) } else { volume.open_to_edit(image) }
@@ -109,7 +109,7 @@ pub fn dedupe(image: Path, min_run: MinRun, allowance: Allowance, is_dry_run: Bo
   if is_dry_run {
     text.add(dry_run_line)
   } else if planned.map != opened.catalog.map {
-    opened.commit(planned.map)
+    opened.save_map(planned.map)
   }
 
   text

@@ -19,16 +19,16 @@ data Pending { name: Text, identity: Identity, seen: io.Stat, extent: Extent }
 
 // Each folder in `top` adds or replaces a site. Returns the report.
 pub fn update(image: Path, top: Path, is_dry_run: Bool) -> Text {
-  claim before Volume.replace(target, next, _) {
+  claim before Volume.save_sites(target, next, _) {
     last sources.list_sites(_, _) returned given
       and revision.spares_other_sites(target.catalog, next, given.keys())
   }
 
   claim if is_dry_run {
-    volume.open_to_edit never called and Volume.replace never called
+    volume.open_to_edit never called and Volume.save_sites never called
   }
 
-  claim never uses files except [files.read, io.File.lock, volume.open_to_edit, Volume.replace]
+  claim never uses files except [files.read, io.File.lock, volume.open_to_edit, Volume.save_sites]
 
   var opened = if is_dry_run { volume.open_to_read(image) } else { volume.open_to_edit(image) }
   folder = io.Folder.open_to_read(top)
@@ -73,12 +73,12 @@ pub fn update(image: Path, top: Path, is_dry_run: Bool) -> Text {
 
 // Returns the report.
 pub fn remove(image: Path, names: [Text], should_wipe: Bool, is_dry_run: Bool) -> Text {
-  claim before Volume.replace(target, next, _) {
+  claim before Volume.save_sites(target, next, _) {
     revision.spares_other_sites(target.catalog, next, names)
   }
 
   claim if is_dry_run {
-    volume.open_to_edit never called and Volume.replace never called
+    volume.open_to_edit never called and Volume.save_sites never called
   }
 
   // It wipes just when it's asked to, and only once the sites are gone.
@@ -88,12 +88,12 @@ pub fn remove(image: Path, names: [Text], should_wipe: Bool, is_dry_run: Bool) -
     every site in target.catalog.sites { not names.has(site.name) }
   }
 
-  claim before Volume.replace(_, _, _) { Volume.wipe never called }
+  claim before Volume.save_sites(_, _, _) { Volume.wipe never called }
   claim never uses files except [
     files.read,
     io.File.lock,
     volume.open_to_edit,
-    Volume.replace,
+    Volume.save_sites,
     Volume.wipe,
   ]
 
@@ -132,8 +132,8 @@ fn carry_out(
 ) -> Text {
   proved require block_count >= opened.catalog.block_count
 
-  claim if is_dry_run { Volume.replace never called } except [fill]
-  claim before Volume.replace(target, next, _) {
+  claim if is_dry_run { Volume.save_sites never called } except [fill]
+  claim before Volume.save_sites(target, next, _) {
     revision.spares_other_sites(target.catalog, next, requests.map(request => request.name))
   } except [fill]
 
@@ -142,19 +142,19 @@ fn carry_out(
   }
 
   // The report is of the change from the volume's old catalog to the one that's saved.
-  claim before Volume.replace(target, next, _) {
+  claim before Volume.save_sites(target, next, _) {
     last revision.report(was, reported, _) returned _ and was == target.catalog and reported == next
   } except [fill]
 
   claim if succeeds and not is_dry_run {
     last revision.report(was, reported, _) returned shown
       and result == shown
-      and (reported == was or last Volume.replace(_, next, _) returned _ and next == reported)
+      and (reported == was or last Volume.save_sites(_, next, _) returned _ and next == reported)
   } except [fill]
 
   next = revision.revised(opened.catalog, requests, block_count)
   text = revision.report(opened.catalog, next, requests)
-  if not is_dry_run and next != opened.catalog { opened.replace(next, fill) }
+  if not is_dry_run and next != opened.catalog { opened.save_sites(next, fill) }
   text
 }
 

@@ -218,8 +218,8 @@ fn load(take image: io.File) -> Volume {
 
 pub fn Volume.stat(self) -> io.Stat { @image.stat() }
 
-// Replaces the map, durably.
-pub fn Volume.commit(edit self, map: [Block]) {
+// Replaces just the map, durably. It writes no block.
+pub fn Volume.save_map(edit self, map: [Block]) {
   proved require map.size == @catalog.map.size
     and every block in map { block < @catalog.block_count }
 
@@ -261,7 +261,7 @@ pub fn Volume.commit(edit self, map: [Block]) {
 data HeldWrite { at: Offset, bytes: List<u8> }
 
 // The blocks of a change that's being written. `is_used` is by the live catalog.
-type Draft { is_used: List<Bool>, held: List<HeldWrite> = [] }
+type NewBlocks { is_used: List<Bool>, held: List<HeldWrite> = [] }
   claim every write in @held {
     is_on_free_blocks(@is_used, write.at, write.at + write.bytes.size)
   }
@@ -281,7 +281,7 @@ spec fn misses_block(block: Int, start: Int, end: Int) -> Bool {
 //
 // The image gets all of its new blocks before any header changes. So a full disk can have that
 // back, and no header is ever saved beyond space whose sync might yet fail.
-pub fn Volume.replace<E>(
+pub fn Volume.save_sites<E>(
   edit self,
   take next: Catalog,
   fill: fn(fn(Block, [u8]) fails io.Error) fails E | io.Error,
@@ -305,13 +305,13 @@ pub fn Volume.replace<E>(
 
   encoded = next.encode()
   catalog_at = @header.place_for_catalog(u32(next.block_count), encoded.size)
-  var draft = Draft { is_used: space.usage(@catalog.map, next.block_count) }
+  var new_blocks = NewBlocks { is_used: space.usage(@catalog.map, next.block_count) }
   var moved: Header? = none
   cut_off_leftovers(@image, @header)
   {
-    fill((first, bytes) => @write_free_blocks(first, bytes, edit draft))
+    fill((first, bytes) => @write_free_blocks(first, bytes, edit new_blocks))
     @write_unused(catalog_at, encoded)
-    if not draft.held.is_empty() { moved = @copy_catalog(catalog_at + encoded.size) }
+    if not new_blocks.held.is_empty() { moved = @copy_catalog(catalog_at + encoded.size) }
   } catch e {
     cut_off_leftovers(@image, @header) catch _ {}  // The first failure is the one to report.
     fail e
@@ -320,7 +320,7 @@ pub fn Volume.replace<E>(
   if moved is some(header) {
     make_live(@image, header)
     @header = header
-    for write in draft.held { @write_unused(write.at, write.bytes) }
+    for write in new_blocks.held { @write_unused(write.at, write.bytes) }
   }
 
   header = @header.successor(u32(next.block_count), catalog_at, encoded)
@@ -336,12 +336,15 @@ fn Volume.write_unused(self, at: Offset, bytes: [u8]) {
 }
 
 // Holds back the part that would land on the live catalog, which is never more than its size.
-fn Volume.write_free_blocks(self, first: Block, bytes: [u8], edit draft: Draft) {
+fn Volume.write_free_blocks(self, first: Block, bytes: [u8], edit new_blocks: NewBlocks) {
   require bytes.size % block_size == 0
-  proved require every block in @catalog.map { block < draft.is_used.size and draft.is_used[block] }
-  claim draft.is_used == old draft.is_used
+  proved require every block in @catalog.map {
+    block < new_blocks.is_used.size and new_blocks.is_used[block]
+  }
 
-  if draft.is_used[first..first + bytes.size / block_size].has(true) {
+  claim new_blocks.is_used == old new_blocks.is_used
+
+  if new_blocks.is_used[first..first + bytes.size / block_size].has(true) {
     panic("the update would overwrite a block that's in use, so nothing was saved")
   }
 
@@ -350,7 +353,7 @@ fn Volume.write_free_blocks(self, first: Block, bytes: [u8], edit draft: Draft) 
   end = (@header.catalog_end().round_up(block_size) - at).clamp(0, bytes.size)
   if start > 0 { @write_unused(at, bytes[..start]) }
   if start < end {
-    draft.held.push(HeldWrite { at: at + start, bytes: copy bytes[start..end] })
+    new_blocks.held.push(HeldWrite { at: at + start, bytes: copy bytes[start..end] })
   }
 
   if end < bytes.size { @write_unused(at + end, bytes[end..]) }

@@ -31,7 +31,7 @@ fn create_sample() {
 // Does to the image what a merge does.
 fn merge(map: [Block]) {
   var opened = open_to_edit("v")
-  if opened.catalog.map != map { opened.commit(map) }
+  if opened.catalog.map != map { opened.save_map(map) }
 }
 
 // Does to the image what an update does.
@@ -47,7 +47,7 @@ fn rewrite(how: Rewrite) {
     block_count: room.block_count,
   }
 
-  opened.replace(next, write => write(first, how.bytes()))
+  opened.save_sites(next, write => write(first, how.bytes()))
 }
 
 fn wipe() { open_to_edit("v").wipe() }
