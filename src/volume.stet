@@ -61,17 +61,24 @@ fn Header.offset(self) -> Offset { @generation % 2 * block_size }
 
 fn Header.spare_offset(self) -> Offset { block_size - @offset() }
 
-// The next generation's header, for a catalog with these bytes.
-fn Header.successor(self, block_count: u32, catalog_at: Offset, encoded: [u8]) -> Header {
+// The header for a catalog with these bytes.
+fn Header.new(generation: Offset, block_count: u32, catalog_at: Offset, encoded: [u8]) -> Header {
   require catalog_at >= offset_of(block_count)
 
   Header {
-    generation: Offset.of(@generation + 1) else fail Fault.bad_header,
+    generation,
     block_count,
     catalog_at,
     catalog_size: encoded.size,
     catalog_checksum: crc.crc32c(0, encoded),
   }
+}
+
+fn Header.successor(self, block_count: u32, catalog_at: Offset, encoded: [u8]) -> Header {
+  require catalog_at >= offset_of(block_count)
+
+  generation = Offset.of(@generation + 1) else fail Fault.bad_header
+  Header.new(generation, block_count, catalog_at, encoded)
 }
 
 fn Header.encode(self) -> List<u8> {
@@ -151,14 +158,8 @@ fn write_new<E>(image: io.File, fill: fn(fn([u8]) fails io.Error) -> Catalog fai
   })
 
   encoded = made.encode()
-  header = Header {
-    generation: 0,
-    block_count: u32(made.block_count),
-    catalog_at: offset_of(u32(made.block_count)),
-    catalog_size: encoded.size,
-    catalog_checksum: crc.crc32c(0, encoded),
-  }
-
+  block_count = u32(made.block_count)
+  header = Header.new(0, block_count, offset_of(block_count), encoded)
   publish(image, header, encoded)
 }
 
@@ -209,7 +210,7 @@ fn load(take image: io.File) -> Volume {
   }
 
   header = headers.max_by(sound => sound.generation) else fail Fault.not_a_volume
-  if header.catalog_at + header.catalog_size > image.size() { fail Fault.truncated }
+  if header.catalog_end() > image.size() { fail Fault.truncated }
   encoded = image.read_exact(header.catalog_at, header.catalog_size) else fail Fault.truncated
   if crc.crc32c(0, encoded) != header.catalog_checksum { fail Fault.bad_catalog }
   decoded = catalog.decode(encoded, header.block_count) else fail Fault.bad_catalog
