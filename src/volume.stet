@@ -18,6 +18,8 @@
 //
 // A power cut may garble whatever is being written, so a slot is only written while the other has a
 // header to fall back on.
+part volume/header
+
 import crc
 import file_changes
 import io
@@ -25,8 +27,6 @@ import system
 import ./catalog { Block, Catalog, block_size, max_blocks }
 import ./space
 
-const magic = "RUNMRG01"
-const header_size = 44
 const first_block_at = 2 * block_size
 
 // The most blocks that are read in one call, so that they're still in the cache when they're used.
@@ -44,72 +44,7 @@ pub table Fault | message: Str {
 
 type Offset = Int where 0 <= it <= 1 << 56
 
-// On disk these are little-endian, between the magic and a CRC-32C of all that comes before it.
-data Header {
-  generation: Offset,
-  block_count: u32,
-  catalog_at: Offset,
-  catalog_size: Offset,
-  catalog_checksum: u32,
-} where catalog_at >= offset_of(block_count)
-
 fn offset_of(block: u32) -> Offset { first_block_at + Int(block) * block_size }
-
-fn Header.catalog_end(self) -> Int { @catalog_at + @catalog_size }
-
-fn Header.offset(self) -> Offset { @generation % 2 * block_size }
-
-fn Header.spare_offset(self) -> Offset { block_size - @offset() }
-
-// The header for a catalog with these bytes.
-fn Header.new(generation: Offset, block_count: u32, catalog_at: Offset, encoded: [u8]) -> Header {
-  require catalog_at >= offset_of(block_count)
-
-  Header {
-    generation,
-    block_count,
-    catalog_at,
-    catalog_size: encoded.size,
-    catalog_checksum: crc.crc32c(0, encoded),
-  }
-}
-
-fn Header.successor(self, block_count: u32, catalog_at: Offset, encoded: [u8]) -> Header {
-  require catalog_at >= offset_of(block_count)
-
-  generation = Offset.of(@generation + 1) else fail Fault.bad_header
-  Header.new(generation, block_count, catalog_at, encoded)
-}
-
-fn Header.encode(self) -> List<u8> {
-  var encoded = copy magic.bytes
-  encoded.put_le64(u64(@generation))
-  encoded.put_le32(@block_count)
-  encoded.put_le64(u64(@catalog_at))
-  encoded.put_le64(u64(@catalog_size))
-  encoded.put_le32(@catalog_checksum)
-  encoded.put_le32(crc.crc32c(0, encoded))
-  encoded
-}
-
-fn decode_header(encoded: [u8]) -> Header? {
-  if not encoded.starts_with(magic) { return none }
-  if try encoded.le32(40) != crc.crc32c(0, encoded[..40]) { return none }
-  block_count = try encoded.le32(16)
-  catalog_at = try Offset.of(try encoded.le64(20))
-  if catalog_at < offset_of(block_count) { return none }
-  Header {
-    generation: try Offset.of(try encoded.le64(8)),
-    block_count,
-    catalog_at,
-    catalog_size: try Offset.of(try encoded.le64(28)),
-    catalog_checksum: try encoded.le32(36),
-  }
-}
-
-fn read_header(image: io.File, at: Offset) -> Header? {
-  decode_header(try image.read_exact(at, header_size))
-}
 
 fn save_header(image: io.File, header: Header, at: Offset) {
   claim if succeeds { io.File.sync returned _ }
@@ -450,11 +385,6 @@ pub fn Volume.count_nonzero(self, blocks: [Block]) -> Size {
 
 // Space that was added before a failed sync can stay unsaved even if it's written again.
 fn cut_off_leftovers(image: io.File, live: Header) { image.resize(live.catalog_end()) }
-
-spec fn Header.is_clear_of(self, start: Int, end: Int) -> Bool {
-  (end <= @offset() or start >= @offset() + block_size)
-    and (end <= @catalog_at or start >= @catalog_at + @catalog_size)
-}
 
 // A new catalog goes between its blocks and the live one if it fits there, and otherwise after
 // both. It starts on a block's edge, so that a torn write can't reach the live one.

@@ -111,26 +111,6 @@ fn make_attempts(attempts: [Attempt], seed: Int) -> List<List<u8>> {
   allowed
 }
 
-fn sample_header() -> Header {
-  Header { generation: 7, block_count: 3, catalog_at: 20480, catalog_size: 9, catalog_checksum: 5 }
-}
-
-test "a header reads back as it was written" (header: Header) {
-  expect header.encode().size == header_size
-  expect decode_header(header.encode()) == header
-}
-
-test "a header that's cut short, or has any bit flipped, is refused" {
-  for at in 0..header_size {
-    expect decode_header(sample_header().encode()[..at]) is none
-    for bit in 0..8 {
-      var encoded = sample_header().encode()
-      encoded[at] ^= u8(1) << bit
-      expect decode_header(encoded) is none
-    }
-  }
-}
-
 // Whoever opens the file while they may can go on reading it, whatever its mode becomes.
 test "only its owner can open a new volume, from the moment that it has a name" {
   Disk.snapshot_at = each(1..=5)
