@@ -13,12 +13,9 @@
 // An update does the same, after it has written its files to free blocks. If the volume grows over
 // the live catalog, a copy of that is first made live further on.
 //
-// A wipe changes no header. It zeros the free blocks and the gap before the live catalog, and cuts
-// off what follows that.
-//
 // A power cut may garble whatever is being written, so a slot is only written while the other has a
 // header to fall back on.
-part volume/header, volume/reading
+part volume/header, volume/reading, volume/wiping
 
 import crc
 import file_changes
@@ -31,8 +28,6 @@ const first_block_at = 2 * block_size
 
 // The most blocks that are read in one call, so that they're still in the cache when they're used.
 pub const blocks_per_read = 64
-
-const zeros = [u8(0); blocks_per_read * block_size]
 
 pub table Fault | message: Str {
   not_a_volume  | "it isn't a volume, or was never finished"
@@ -305,82 +300,6 @@ fn Volume.copy_catalog(self, beyond: Int) -> Header {
   at = max(beyond, @header.catalog_end()).round_up(block_size)
   @write_unused(at, encoded)
   @header.successor(@header.block_count, at, encoded)
-}
-
-// Durably erases all but the headers, the blocks that are in use and the live catalog.
-//
-// It skips nothing that reads as zeros, since an earlier wipe whose sync failed may have left zeros
-// that read back but aren't on the disk.
-pub fn Volume.wipe(self) {
-  // It only writes where nothing is live, and never cuts off a block or the live catalog.
-  claim never uses files except [Volume.write_unused, io.File.resize, io.File.sync]
-  claim before io.File.resize(_, size) { size == @header.catalog_end() }
-
-  // Every other byte after the headers is zeroed or cut off, and then synced.
-  claim before io.File.write_at(_, _, bytes) {
-    every byte in bytes { byte == 0 }
-  }
-
-  claim if succeeds {
-    every offset in first_block_at..@header.catalog_at {
-      was_written(offset) or @catalog.map.has((offset - first_block_at) / block_size)
-    }
-  }
-
-  claim if succeeds { io.File.resize returned _ }
-  claim if succeeds {
-    after io.File.write_at(_, _, _) returned _ { io.File.sync returned _ }
-  }
-
-  claim if succeeds {
-    after io.File.resize(_, _) returned _ { io.File.sync returned _ }
-  }
-
-  free = space.free_extents(@catalog.map, @catalog.block_count)
-  for n, extent in free {
-    invariant every done in free[..n] {
-      every offset in offset_of(done.first)
-          ..first_block_at + (done.first + done.count) * block_size {
-        was_written(offset)
-      }
-    }
-
-    @write_zeros(offset_of(extent.first), offset_of(extent.first + extent.count))
-  }
-
-  @write_zeros(offset_of(@header.block_count), @header.catalog_at)
-  cut_off_leftovers(@image, @header)
-  @image.sync()
-}
-
-fn Volume.write_zeros(self, start: Offset, end: Offset) {
-  proved require @header.is_clear_of(start, end) and start >= first_block_at
-  proved require every block in @catalog.map { misses_block(block, start, end) }
-  claim before io.File.write_at(_, _, bytes) {
-    every byte in bytes { byte == 0 }
-  }
-
-  claim if succeeds {
-    every offset in start..end { was_written(offset) }
-  }
-
-  for at in start..end by zeros.size { @write_unused(at, zeros.first_items(end - at)) }
-}
-
-spec fn was_written(offset: Int) -> Bool {
-  any io.File.write_at(_, at, bytes) returned _ { at <= offset < at + bytes.size }
-}
-
-// Counts those of these blocks that hold anything but zeros.
-pub fn Volume.count_nonzero(self, blocks: [Block]) -> Size {
-  var count = 0
-  for piece in blocks.chunks(blocks_per_read) {
-    for bytes in @read_blocks(piece).chunks(block_size) {
-      if bytes != zeros[..block_size] { count += 1 }
-    }
-  }
-
-  count
 }
 
 // Space that was added before a failed sync can stay unsaved even if it's written again.
