@@ -11,8 +11,7 @@ import ./space
 import ./steps { Start }
 import ./survey { Survey }
 import ./volume
-
-pub const dry_run_line = "This was a dry run, so nothing was changed.\n"
+import ./wording { change_text, dry_run_line }
 
 // Returns the report.
 pub fn dedupe(image: Path, min_run: MinRun, allowance: Allowance, is_dry_run: Bool) -> Text {
@@ -164,8 +163,4 @@ fn report(before: Catalog, files: [PlacedFile], planned: Plan, found: Survey) ->
 
 fn row(name: Str, blocks: Size, freed: Int) -> List<Text> {
   [name, blocks.with_commas(), freed.with_commas(), printf.format_size(freed * block_size, :binary)]
-}
-
-pub fn change_text(before: Size, after: Size) -> Text {
-  "{before.with_commas()} -> {after.with_commas()}"
 }

@@ -1,9 +1,9 @@
 // Works out the catalog and the report for a change to some sites. This reads and writes nothing.
 import unicode
 import ./catalog { Block, Catalog, Extent, File, Site, Span, StoredSite, extent_count, lay_out }
-import ./dedupe { change_text }
 import ./space
 import ./volume
+import ./wording { change_text }
 
 // A kept file has these positions in the old map. The others are written to these blocks.
 pub type Fate = kept(Span) | added(Extent) | changed(Extent)

@@ -2,11 +2,11 @@
 import io
 import ./allocator { Allocator }
 import ./catalog { Block, Extent, File, FileSize, PlacedFile, block_size }
-import ./dedupe { dry_run_line }
 import ./revision { Fate, Incoming, Request }
 import ./sources { Cursor, FolderChanged, Identity, ListedFile }
 import ./space
 import ./volume { Volume, blocks_per_read }
+import ./wording { dry_run_line }
 
 pub data NoSuchSites { names: List<Text> }
 

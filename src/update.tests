@@ -1,4 +1,5 @@
 import system { FakeDisk }
+import ./dedupe
 import ./pack
 import ./stored { StoredFile }
 

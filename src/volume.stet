@@ -10,7 +10,7 @@
 // so a slot is only written while the other has a header to fall back on.
 //
 // This file creates and opens a volume. Its parts do the rest.
-part volume/header, volume/reading, volume/wiping, volume/saving
+part volume/header, volume/reading, volume/saving, volume/wiping
 
 import crc
 import file_changes
