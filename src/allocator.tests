@@ -24,7 +24,7 @@ test "a volume can grow to one block short of 16 TiB" {
   expect room.place(1) is none
 }
 
-// The ticket's rule, a block at a time.
+// NOTES.md's rule for where a file is written, followed a block at a time.
 fn place_plainly(edit is_used: List<Bool>, count: Size) -> Size {
   var first = (is_used.find_last_where(used => used) else -1) + 1
   for start in reverse 0..=is_used.size - count {

@@ -1,6 +1,6 @@
 // Checks a plan's map as a whole. The planner is clever, so nothing is saved until these plain
 // checks agree, along with those in steps.stet.
-import ./catalog { Block, PlacedFile, extent_count, extent_total, no_block }
+import ./catalog { Block, PlacedFile, volume_extent_count, extent_total, no_block }
 import ./matches { MinRun }
 import ./space
 
@@ -39,7 +39,7 @@ pub fn pays_for_extents(
       >= (extent_total(files, after) - extent_total(files, before)) * min_run)
 
   freed = space.count_free(after, block_count) - space.count_free(before, block_count)
-  added = extent_count(files, after) - extent_count(files, before)
+  added = volume_extent_count(files, after) - volume_extent_count(files, before)
   2 * freed >= i128(added) * min_run
 }
 

@@ -137,7 +137,7 @@ pub fn file_at(files: [PlacedFile], at: Size) -> Size {
 }
 
 // The number of separate reads that it takes to read every file, which measures fragmentation.
-pub fn extent_count(files: [PlacedFile], map: [Block]) -> Size {
+pub fn volume_extent_count(files: [PlacedFile], map: [Block]) -> Size {
   claim result == extent_total(files, map)
 
   is_first = first_positions(files, map.size)
@@ -214,7 +214,8 @@ pub proof fn extents_hold(listed: [Extent], block: Int) {
   }
 }
 
-pub fn count_extents(blocks: [Block]) -> Size {
+// Counts the extents of one file, or of a stretch of one.
+pub fn file_extent_count(blocks: [Block]) -> Size {
   claim result == extent_total([], blocks)
 
   var count = min(blocks.size, 1)

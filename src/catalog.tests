@@ -18,7 +18,7 @@ type SmallBlock = u32 where it < 6
 
 test "extents are counted as they're listed" (small: List<SmallBlock>) {
   blocks = small.map(block => u32(block))
-  expect count_extents(blocks) == extents(blocks).size
+  expect file_extent_count(blocks) == extents(blocks).size
 }
 
 type SmallSize = Int where 0 <= it <= 3 * block_size
@@ -35,7 +35,7 @@ test "a merge sees the same files and extents as the commands that read them" (
     listed += extents(span.of(map)).size
   })
 
-  expect lay_out(all) == placed and extent_count(placed, map) == listed
+  expect lay_out(all) == placed and volume_extent_count(placed, map) == listed
 }
 
 test "a catalog reads back as it was written" (blocks: List<SmallBlock>) {

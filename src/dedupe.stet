@@ -3,7 +3,7 @@ import io
 import printf
 import unicode
 import ./audit
-import ./catalog { Block, Catalog, PlacedFile, block_size, extent_count, lay_out }
+import ./catalog { Block, Catalog, PlacedFile, block_size, volume_extent_count, lay_out }
 import ./fingerprints { Allowance, Table }
 import ./matches { MinRun }
 import ./plan { Plan }
@@ -146,8 +146,8 @@ fn report(before: Catalog, files: [PlacedFile], planned: Plan, found: Survey) ->
 
   free_before = space.count_free(before.map, before.block_count)
   free_after = space.count_free(planned.map, before.block_count)
-  extents_before = extent_count(files, before.map)
-  extents_after = extent_count(files, planned.map)
+  extents_before = volume_extent_count(files, before.map)
+  extents_after = volume_extent_count(files, planned.map)
   table = unicode.format_table(rows, [:left, :right, :right, :right])
   whole_files = planned.whole_files.with_noun("whole file", "whole files")
   table_size = printf.format_size(found.table_bytes, :binary)

@@ -57,7 +57,7 @@ fn extent_text(extent: Extent) -> Text {
 
 pub fn status(shown: Catalog) -> Text {
   free = space.count_free(shown.map, shown.block_count)
-  extents = catalog.extent_count(catalog.lay_out(shown.sites), shown.map)
+  extents = catalog.volume_extent_count(catalog.lay_out(shown.sites), shown.map)
   """
     Sites:     {shown.sites.size.with_commas()}
     Files:     {shown.sites.sum(site => site.files.size).with_commas()}

@@ -29,7 +29,7 @@ pub fn Ledger.new(files: [PlacedFile], take map: List<Block>, block_count: Size)
 
   Ledger {
     free: space.count_free(map, block_count),
-    extents: catalog.extent_count(files, map),
+    extents: catalog.volume_extent_count(files, map),
     files: proof_only(files),
     users,
     is_first: catalog.first_positions(files, map.size),

@@ -1,5 +1,5 @@
 // Grows one matching block into a run, and decides whether the run is worth sharing.
-import ./catalog { Block, Span, count_extents, follows, max_blocks }
+import ./catalog { Block, Span, file_extent_count, follows, max_blocks }
 import ./versions { Version }
 
 // The shortest partial-file match to share, in blocks.
@@ -98,5 +98,5 @@ fn justifies(freed_blocks: Size, added_extents: Int, min_run: MinRun) -> Bool {
 fn Run.extents_with(self, blocks: [Block], file: Span, map: [Block]) -> Size {
   breaks_before = @target > file.start and not follows(map[@target - 1], blocks[0])
   breaks_after = @end() < file.end and not follows(blocks[@size - 1], map[@end()])
-  count_extents(blocks) + Int(breaks_before) + Int(breaks_after)
+  file_extent_count(blocks) + Int(breaks_before) + Int(breaks_after)
 }

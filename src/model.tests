@@ -1,4 +1,5 @@
-// A plain model of updating, removing and wiping, written from the tickets' words.
+// A plain model of updating, removing and wiping, written from the rules in NOTES.md and
+// README.md. It calls none of the code that it checks.
 import unicode
 
 pub data ModelFile { site: Text, path: Text, contents: Text, blocks: List<Int> = [] }

@@ -1,5 +1,5 @@
 import random { Rng }
-import ./catalog { count_extents, max_blocks }
+import ./catalog { file_extent_count, max_blocks }
 import ./examples { Example, example, layouts, listed_extents }
 
 // Every plan here has to pass the check of its steps, or a real merge would stop.
@@ -350,7 +350,7 @@ test "a changed file counts once, and as whole only if it newly shares the kept 
       if blocks == before[file] { continue }
       twins = List.filled_by(after.size, at => at).filter(at => after[at] == blocks)
       kept = twins.min_by(twin => {
-        (count_extents(before[twin]), -before.count(other => other == before[twin]))
+        (file_extent_count(before[twin]), -before.count(other => other == before[twin]))
       }) else panic("it's its own twin")
 
       if before[file] == before[kept] { partial_files += 1 } else { whole_files += 1 }

@@ -1,6 +1,8 @@
 // Works out the catalog and the report for a change to some sites. This reads and writes nothing.
 import unicode
-import ./catalog { Block, Catalog, Extent, File, Site, Span, StoredSite, extent_count, lay_out }
+import ./catalog {
+  Block, Catalog, Extent, File, Site, Span, StoredSite, volume_extent_count, lay_out,
+}
 import ./space
 import ./volume
 import ./wording { change_text }
@@ -98,8 +100,8 @@ pub fn report(before: Catalog, after: Catalog, requests: [Request]) -> Text {
 
   for row in rows + [total] { lines.push(row.cells()) }
   table = unicode.format_table(lines, [:left, :right, :right, :right, :right, :right, :right])
-  extents_before = extent_count(lay_out(before.sites), before.map)
-  extents_after = extent_count(lay_out(after.sites), after.map)
+  extents_before = volume_extent_count(lay_out(before.sites), before.map)
+  extents_after = volume_extent_count(lay_out(after.sites), after.map)
   """
     {table}
     Free blocks:  {change_text(free_before, free_after)}

@@ -2,7 +2,7 @@
 //
 // Files are taken in order of preference. Each is matched against the copies that have been kept so
 // far, and whatever it doesn't give up is kept for the files that follow.
-import ./catalog { Block, Span, count_extents }
+import ./catalog { Block, Span, file_extent_count }
 import ./matches { MinRun, Place, Run }
 import ./steps { SharedRun }
 import ./versions { Version }
@@ -73,7 +73,7 @@ fn by_preference(all: [Version], map: [Block], min_run: MinRun) -> List<Size> {
   for at, version in all {
     file = version.keeper
     if file.size() < min_run { continue }
-    ranked.push((count_extents(file.of(map)), -version.copy_count(), file.start, at))
+    ranked.push((file_extent_count(file.of(map)), -version.copy_count(), file.start, at))
   }
 
   ranked.sort()

@@ -16,15 +16,15 @@ const scattered_piece = 16
 // A block holds `size` random bytes that depend only on `key`, and then zeros.
 data Recipe { key: u64, size: Size } where size <= block_size
 
-data Draft { path: Text, blocks: List<Recipe> }
+data SampleFile { path: Text, blocks: List<Recipe> }
 
 pub fn generate(image: Path, site_count: Size, seed: u64) {
   volume.create(image, add => {
     var made = Catalog { sites: [], map: [], block_count: 0 }
     for number in 1..=site_count {
       var rng = random.stream(seed, number)
-      drafts = draft_site(seed, edit rng)
-      recipes = drafts.flat_map(draft => draft.blocks)
+      files = site_files(seed, edit rng)
+      recipes = files.flat_map(file => file.blocks)
       if made.block_count + recipes.size > max_blocks { fail volume.Fault.too_large }
 
       made.map.grow_by(recipes.size, 0)
@@ -35,7 +35,7 @@ pub fn generate(image: Path, site_count: Size, seed: u64) {
 
       made.block_count += recipes.size
       name = "site{number.zero_pad("{site_count}".size)}.ie"
-      made.sites.push(Site { name, files: drafts.map(draft => draft.file()) })
+      made.sites.push(Site { name, files: files.map(file => file.entry()) })
     }
 
     made
@@ -49,7 +49,7 @@ fn Recipe.bytes(self) -> List<u8> {
   bytes
 }
 
-fn Draft.file(self) -> File { File { path: @path, size: @blocks.sum(block => block.size) } }
+fn SampleFile.entry(self) -> File { File { path: @path, size: @blocks.sum(block => block.size) } }
 
 // One site in three has aged.
 fn writing_order(count: Size, edit rng: Rng) -> List<Int> {
@@ -58,36 +58,36 @@ fn writing_order(count: Size, edit rng: Rng) -> List<Int> {
   starts.flat_map(start => List.filled_by(min(scattered_piece, count - start), at => start + at))
 }
 
-fn draft_site(seed: u64, edit rng: Rng) -> List<Draft> {
+fn site_files(seed: u64, edit rng: Rng) -> List<SampleFile> {
   release = rng.below(releases)
-  var drafts = List.filled_by(core_files, n => shipped_file("core/module{n}.php", release, seed))
+  var files = List.filled_by(core_files, n => shipped_file("core/module{n}.php", release, seed))
   for plugin in 0..plugins {
     if not rng.chance(0.4) { continue }
     version = rng.below(releases)
     for n in 0..files_per_plugin {
-      drafts.push(shipped_file("plugins/plugin{plugin}/part{n}.php", version, seed))
+      files.push(shipped_file("plugins/plugin{plugin}/part{n}.php", version, seed))
     }
   }
 
-  drafts.push(Draft { path: "config.php", blocks: fresh(rng.between(300, 3000), edit rng) })
+  files.push(SampleFile { path: "config.php", blocks: fresh(rng.between(300, 3000), edit rng) })
   for n in 0..rng.between(2, 20) {
     photo = fresh(rng.between(20_000, 300_000), edit rng)
-    drafts.push(Draft { path: "uploads/photo{n}.jpg", blocks: photo })
+    files.push(SampleFile { path: "uploads/photo{n}.jpg", blocks: photo })
   }
 
   // A backup holds the database again, further into a file.
   pages = database(seed, edit rng)
   if rng.chance(0.25) {
-    drafts.push(Draft { path: "backup.tar", blocks: fresh(block_size, edit rng) + pages })
+    files.push(SampleFile { path: "backup.tar", blocks: fresh(block_size, edit rng) + pages })
   }
 
-  drafts.push(Draft { path: "site.db", blocks: pages })
-  drafts
+  files.push(SampleFile { path: "site.db", blocks: pages })
+  files
 }
 
 // Returns a file that's the same on every site with this release. A release patches one block in
 // some of the files.
-fn shipped_file(path: Str, release: Int, seed: u64) -> Draft {
+fn shipped_file(path: Str, release: Int, seed: u64) -> SampleFile {
   var rng = random.new(xxh.xxh64(path, seed))
   largest = if rng.chance(0.05) { 400_000 } else { 16_000 }
   var blocks = fresh(rng.between(200, largest), edit rng)
@@ -95,7 +95,7 @@ fn shipped_file(path: Str, release: Int, seed: u64) -> Draft {
     if rng.chance(0.15) { blocks[rng.below(blocks.size)].key = rng.next() }
   }
 
-  Draft { path, blocks }
+  SampleFile { path, blocks }
 }
 
 // Every database starts from one template. A busier site has rewritten more of its pages.

@@ -1,5 +1,5 @@
 // Groups the files that are identical from end to end, and chooses which copy of each to keep.
-import ./catalog { Block, PlacedFile, Span, block_size, count_extents }
+import ./catalog { Block, PlacedFile, Span, block_size, file_extent_count }
 
 // The keeper is a copy in the fewest extents, so pointing the other copies at it never fragments
 // them further. Of those it's the one with the most sharers, so that a newcomer doesn't displace an
@@ -55,7 +55,7 @@ fn Version.add(edit self, file: Span, map: [Block], sharers: Map<List<Block>, In
 }
 
 fn rank(blocks: [Block], sharers: Map<List<Block>, Int>) -> (Size, Int) {
-  (count_extents(blocks), -(sharers.get(blocks) else 1))
+  (file_extent_count(blocks), -(sharers.get(blocks) else 1))
 }
 
 // Points the other copies at the keeper's blocks.
