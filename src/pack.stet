@@ -1,6 +1,6 @@
 // Copies a folder of real sites into a new volume, with nothing shared.
 import io
-import ./catalog { Block, Catalog, File, FileSize, Site, block_size, max_blocks }
+import ./catalog { Block, Catalog, File, Site, max_blocks }
 import ./sources
 import ./volume
 
@@ -15,10 +15,7 @@ pub fn pack(top: Path, image: Path) {
     for site, given in listed {
       var files = List<File>()
       for each in given {
-        name = "{site}/{each.path}"
-        (source, seen) = cursor.open(name, each.identity)
-        file = File { path: each.path, size: copy_padded(source, add) }
-        sources.fail_if_changed(folder, name, source, seen)
+        file = cursor.open(each).append_to(add)
         block_count += file.block_count()
         if block_count > max_blocks { fail volume.Fault.too_large }
         files.push(file)
@@ -29,16 +26,4 @@ pub fn pack(top: Path, image: Path) {
 
     Catalog { sites, map: List.filled_by(block_count, block => Block(block)), block_count }
   })
-}
-
-// Passes on a file's bytes, with zeros to fill its last block, and returns its size.
-fn copy_padded(file: io.File, add: fn([u8]) fails io.Error) -> FileSize {
-  var size = 0
-  file.read_with(bytes => {
-    add(bytes)
-    size += bytes.size
-  })
-
-  add([u8(0); block_size][..size.round_up(block_size) - size])
-  FileSize.of(size) else fail volume.Fault.too_large
 }

@@ -1,4 +1,4 @@
-// Lists and opens the files that `pack` and `update` store, while their owners may be moving them.
+// Lists and reads the files that `pack` and `update` store, while their owners may be moving them.
 //
 // Every folder is listed, and then looked at again. If none has changed, the listing is of a single
 // moment between the two passes, so it has every file that's there throughout. A name is then only
@@ -7,6 +7,8 @@ import file_details
 import io
 import printf
 import system { FileKind, FileTime }
+import ./catalog { Block, Extent, File, FileSize, PlacedFile, block_size }
+import ./volume { Volume, blocks_per_read }
 
 // The system takes a path of up to 4 KiB in one call. A longer one costs several for each name.
 const max_path_bytes = 4000
@@ -17,7 +19,8 @@ const max_listings = 3
 // Which file this is, under any name.
 pub type Identity { device: Int, inode: Int }
 
-pub data ListedFile { path: Text, identity: Identity }
+// It's named as SITE/PATH.
+pub data ListedFile { name: Text, identity: Identity }
 
 // A listed file is no longer where it was. It may have moved to a name that won't be stored.
 pub data FolderChanged { folder: Text, file: Text }
@@ -46,8 +49,8 @@ pub fn list_sites(top: io.Folder, image: io.Stat?) -> Map<Text, List<ListedFile>
       (:folder, _) => _ = sites.get_or_insert(entry.name, [])
       (:file, _) if image is some(own) and entry.identity == identity_of(own) =>
         warn_skipped(entry.name, "it's the volume itself")
-      (:file, (site, some(path))) =>
-        sites.get_or_insert(site, []).push(ListedFile { path, identity: entry.identity })
+      (:file, (site, some(_))) => sites.get_or_insert(site, [])
+        .push(ListedFile { name: entry.name, identity: entry.identity })
       (:file, _) => warn_skipped(entry.name, "it isn't in a site's folder")
       else => warn_skipped(entry.name, "it isn't a regular file")
     }
@@ -123,25 +126,93 @@ fn Cursor.move_to(edit self, path: Str) {
   (@path, @folder) = (path, next)
 }
 
-// Opens the listed file that's named as SITE/PATH, and returns it with how it is now.
-pub fn Cursor.open(edit self, name: Str, identity: Identity) -> (io.File, io.Stat) {
-  claim if succeeds { identity_of(result.1) == identity }
+pub fn Cursor.open(edit self, listed: ListedFile) -> SiteFile {
+  claim if succeeds { identity_of(result.seen) == listed.identity }
 
+  name = listed.name
   (path, some(last)) = name.cut_last('/') else panic("a listed file is in a site's folder")
   file = @visit(path, folder => folder.open(last)) catch io.Error { reason: :changed, .. } {
     fail folder_changed(@top, name)
   }
 
   seen = file.stat()
-  if identity_of(seen) != identity { fail folder_changed(@top, name) }
-  (file, seen)
+  if identity_of(seen) != listed.identity { fail folder_changed(@top, name) }
+  SiteFile { top: @top, name, file, seen }
 }
 
-// Call this once a file has been read. One that has only lost its name meanwhile was still read
-// whole.
-pub fn fail_if_changed(top: io.Folder, name: Str, file: io.File, seen: io.Stat) {
-  if file.stat() != seen or (look_up(top, name) is some(now) and not now.is_same_file(seen)) {
-    fail file.error(:changed)
+// Opens a file again, which has to be as it was `seen` the first time for a read to succeed.
+pub fn Cursor.reopen(edit self, listed: ListedFile, seen: io.Stat) -> SiteFile {
+  var source = @open(listed)
+  source.seen = seen
+  source
+}
+
+// A listed file that's open, and how it was when it was first opened. Whatever reads it fills its
+// last block with zeros, and then fails if it has changed.
+pub type SiteFile { top: read io.Folder, name: Str, file: io.File, pub readonly seen: io.Stat }
+
+// Its entry in a catalog, if it has this many bytes.
+pub fn SiteFile.entry(self, size: Int) -> File {
+  path = @name.cut('/').1 else panic("a listed file is in a site's folder")
+  File { path, size: FileSize.of(size) else fail volume.Fault.too_large }
+}
+
+// Whether it has the same bytes as this file of the volume.
+pub fn SiteFile.is_same_as(self, stored: PlacedFile, opened: Volume) -> Bool {
+  if stored.size != @seen.size { return false }
+  blocks = stored.span.of(opened.catalog.map)
+  var is_same = true, done = 0
+  while is_same and done < blocks.size {
+    piece = blocks[done..].first_items(blocks_per_read)
+    is_same = opened.read_blocks(piece) == @read_piece(done)
+    done += piece.size
+  }
+
+  @fail_if_changed()
+  is_same
+}
+
+// Copies it to the blocks that were set aside for the size that was seen.
+// It's inline so that the proof of `Volume.save_sites` can follow `write` into it.
+pub inline fn SiteFile.copy_to(self, extent: Extent, write: fn(Block, [u8]) fails io.Error) {
+  for done in 0..Int(extent.count) by blocks_per_read {
+    write(Block(extent.first + done), @read_piece(done))
+  }
+
+  @fail_if_changed()
+}
+
+// Copies however many bytes it holds to the end of a new volume, and returns its entry.
+pub fn SiteFile.append_to(self, add: fn([u8]) fails io.Error) -> File {
+  var size = 0
+  @file.read_with(bytes => {
+    add(bytes)
+    size += bytes.size
+  })
+
+  add(padding(size))
+  entry = @entry(size)
+  @fail_if_changed()
+  entry
+}
+
+// Reads the next few blocks.
+fn SiteFile.read_piece(self, blocks_done: Size) -> List<u8> {
+  at = blocks_done * block_size
+  size = min(@seen.size - at, blocks_per_read * block_size)
+  var bytes = @file.read_exact(at, size) else fail @file.error(:changed)
+  bytes.extend(padding(size))
+  bytes
+}
+
+const zero_block = [u8(0); block_size]
+
+fn padding(size: Size) -> [u8] { zero_block[..size.round_up(block_size) - size] }
+
+// A file that has only lost its name meanwhile was still read whole.
+fn SiteFile.fail_if_changed(self) {
+  if @file.stat() != @seen or (look_up(@top, @name) is some(now) and not now.is_same_file(@seen)) {
+    fail @file.error(:changed)
   }
 }
 

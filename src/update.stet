@@ -1,11 +1,11 @@
 // The commands that change which sites a volume holds.
 import io
 import ./allocator { Allocator }
-import ./catalog { Block, Extent, File, FileSize, PlacedFile, block_size }
+import ./catalog { Block, Extent, PlacedFile }
 import ./revision { Fate, Incoming, Request }
-import ./sources { Cursor, FolderChanged, Identity, ListedFile }
+import ./sources { Cursor, FolderChanged, ListedFile }
 import ./space
-import ./volume { Volume, blocks_per_read }
+import ./volume { Volume }
 import ./wording { dry_run_line }
 
 pub data NoSuchSites { names: List<Text> }
@@ -13,9 +13,8 @@ pub data NoSuchSites { names: List<Text> }
 // The sites were removed, but what they left behind may still be in the image.
 pub data UnfinishedWipe { cause: io.Error }
 
-// A file that has to be written. It's named as SITE/PATH, and `seen` is how it was when it was
-// given its blocks.
-data Pending { name: Text, identity: Identity, seen: io.Stat, extent: Extent }
+// A file that has to be written. `seen` is how it was when it was given its blocks.
+data Pending { listed: ListedFile, seen: io.Stat, extent: Extent }
 
 // Each folder in `top` adds or replaces a site. Returns the report.
 pub fn update(image: Path, top: Path, is_dry_run: Bool) -> Text {
@@ -41,31 +40,27 @@ pub fn update(image: Path, top: Path, is_dry_run: Bool) -> Text {
 
     var files = List<Incoming>()
     for each in given {
-      ListedFile { path, identity } = each
-      name = "{site}/{path}"
-      (source, seen) = cursor.open(name, identity)
-      file = File { path, size: FileSize.of(seen.size) else fail volume.Fault.too_large }
-      was = stored.get(name)
-      if was is some(placed) and placed.size == seen.size {
-        is_same = has_same_bytes(opened, placed, source, seen)
-        sources.fail_if_changed(folder, name, source, seen)
-        if is_same {
-          files.push(Incoming { file, fate: :kept(placed.span) })
-          continue
-        }
+      source = cursor.open(each)
+      file = source.entry(source.seen.size)
+      was = stored.get(each.name)
+      if was is some(placed) and source.is_same_as(placed, opened) {
+        files.push(Incoming { file, fate: :kept(placed.span) })
+        continue
       }
 
       extent = room.place(file.block_count()) else fail volume.Fault.too_large
       fate: Fate = if was is none { :added(extent) } else { :changed(extent) }
       files.push(Incoming { file, fate })
-      pending.push(Pending { name, identity, seen, extent })
+      pending.push(Pending { listed: each, seen: source.seen, extent })
     }
 
     requests.push(Request { name: site, files })
   }
 
   text = carry_out(edit opened, requests, room.block_count, is_dry_run, write => {
-    for file in pending { file.copy_from(folder, edit cursor, write) }
+    for file in pending {
+      cursor.reopen(file.listed, file.seen).copy_to(file.extent, write)
+    }
   })
 
   if is_dry_run { text + dry_run_line } else { text }
@@ -171,41 +166,4 @@ fn stored_files(
   })
 
   stored
-}
-
-fn has_same_bytes(opened: Volume, stored: PlacedFile, source: io.File, seen: io.Stat) -> Bool {
-  require stored.size == seen.size
-
-  blocks = stored.span.of(opened.catalog.map)
-  var is_same = true, done = 0
-  while is_same and done < blocks.size {
-    piece = blocks[done..].first_items(blocks_per_read)
-    is_same = opened.read_blocks(piece) == read_piece(source, seen, done)
-    done += piece.size
-  }
-
-  is_same
-}
-
-fn Pending.copy_from(
-  self,
-  folder: io.Folder,
-  edit cursor: Cursor,
-  write: fn(Block, [u8]) fails io.Error,
-) {
-  (source, _) = cursor.open(@name, @identity)
-  for done in 0..Int(@extent.count) by blocks_per_read {
-    write(Block(@extent.first + done), read_piece(source, @seen, done))
-  }
-
-  sources.fail_if_changed(folder, @name, source, @seen)
-}
-
-// Reads the next few blocks of a file. A free block has old bytes in it, so the last is padded.
-fn read_piece(source: io.File, seen: io.Stat, blocks_done: Size) -> List<u8> {
-  at = blocks_done * block_size
-  size = min(seen.size - at, blocks_per_read * block_size)
-  var bytes = source.read_exact(at, size) else fail source.error(:changed)
-  bytes.grow_to(size.round_up(block_size), 0)
-  bytes
 }

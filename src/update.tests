@@ -1,4 +1,5 @@
 import system { FakeDisk }
+import ./catalog { block_size }
 import ./dedupe
 import ./pack
 import ./stored { StoredFile }
