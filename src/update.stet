@@ -2,8 +2,8 @@
 import io
 import ./allocator { Allocator }
 import ./catalog { Block, Extent, PlacedFile }
-import ./revision { Fate, Incoming, Request }
-import ./sources { Cursor, FolderChanged, ListedFile }
+import ./revision { Incoming, Request }
+import ./sources { Cursor, FolderChanged, ListedFile, SiteFile }
 import ./space
 import ./volume { Volume }
 import ./wording { dry_run_line }
@@ -15,6 +15,9 @@ pub data UnfinishedWipe { cause: io.Error }
 
 // A file that has to be written. `seen` is how it was when it was given its blocks.
 data Pending { listed: ListedFile, seen: io.Stat, extent: Extent }
+
+// `block_count` is the volume's size once the pending files have been written.
+data UpdatePlan { requests: List<Request>, pending: List<Pending>, block_count: Size }
 
 // Each folder in `top` adds or replaces a site. Returns the report.
 pub fn update(image: Path, top: Path, is_dry_run: Bool) -> Text {
@@ -31,39 +34,82 @@ pub fn update(image: Path, top: Path, is_dry_run: Bool) -> Text {
 
   var opened = if is_dry_run { volume.open_to_read(image) } else { volume.open_to_edit(image) }
   folder = io.Folder.open_to_read(top)
-  var room = Allocator.new(opened.catalog.map, opened.catalog.block_count)
-  var requests = List<Request>(), pending = List<Pending>(), cursor = Cursor.new(folder)
   listed = sources.list_sites(folder, opened.stat())
+  var cursor = Cursor.new(folder)
+  planned = plan_update(opened, listed, edit cursor)
+  text = carry_out(edit opened, planned.requests, planned.block_count, is_dry_run, write => {
+    for file in planned.pending {
+      cursor.reopen(file.listed, file.seen).copy_to(file.extent, write)
+    }
+  })
+
+  if is_dry_run { text + dry_run_line } else { text }
+}
+
+// Looks at each listed file and settles its fate. This writes nothing.
+fn plan_update(
+  opened: Volume,
+  listed: Map<Text, List<ListedFile>>,
+  edit cursor: Cursor,
+) -> UpdatePlan {
+  claim if succeeds { result.block_count >= opened.catalog.block_count }
+  claim if succeeds {
+    every request in result.requests { listed.has(request.name) }
+  }
+
   stored = stored_files(opened.catalog, listed)
+  var room = Allocator.new(opened.catalog.map, opened.catalog.block_count)
+  var requests = List<Request>(), pending = List<Pending>()
   for site, given in listed {
     invariant every request in requests { listed.has(request.name) }
 
     var files = List<Incoming>()
     for each in given {
       source = cursor.open(each)
-      file = source.entry(source.seen.size)
-      was = stored.get(each.name)
-      if was is some(placed) and source.is_same_as(placed, opened) {
-        files.push(Incoming { file, fate: :kept(placed.span) })
-        continue
+      incoming = keep_or_place(source, stored.get(each.name), opened, edit room)
+      if incoming.fate is :added(extent) | :changed(extent) {
+        pending.push(Pending { listed: each, seen: source.seen, extent })
       }
 
-      extent = room.place(file.block_count()) else fail volume.Fault.too_large
-      fate: Fate = if was is none { :added(extent) } else { :changed(extent) }
-      files.push(Incoming { file, fate })
-      pending.push(Pending { listed: each, seen: source.seen, extent })
+      files.push(incoming)
     }
 
     requests.push(Request { name: site, files })
   }
 
-  text = carry_out(edit opened, requests, room.block_count, is_dry_run, write => {
-    for file in pending {
-      cursor.reopen(file.listed, file.seen).copy_to(file.extent, write)
+  UpdatePlan { requests, pending, block_count: room.block_count }
+}
+
+// A file keeps its blocks if the one that was stored under its name has the same bytes. Any other
+// is given new ones.
+fn keep_or_place(
+  source: SiteFile,
+  was: PlacedFile?,
+  opened: Volume,
+  edit room: Allocator,
+) -> Incoming {
+  file = source.entry(source.seen.size)
+  if was is some(stored) and source.is_same_as(stored, opened) {
+    return Incoming { file, fate: :kept(stored.span) }
+  }
+
+  extent = room.place(file.block_count()) else fail volume.Fault.too_large
+  Incoming { file, fate: if was is none { :added(extent) } else { :changed(extent) } }
+}
+
+// The files that the listed sites have now, by SITE/PATH.
+fn stored_files(
+  before: catalog.Catalog,
+  listed: Map<Text, List<ListedFile>>,
+) -> Map<Text, PlacedFile> {
+  var stored = Map<Text, PlacedFile>()
+  before.each_file((site, file, span) => {
+    if listed.has(site.name) {
+      stored["{site.name}/{file.path}"] = PlacedFile { size: file.size, span }
     }
   })
 
-  if is_dry_run { text + dry_run_line } else { text }
+  stored
 }
 
 // Returns the report.
@@ -151,19 +197,4 @@ fn carry_out(
   text = revision.report(opened.catalog, next, requests)
   if not is_dry_run and next != opened.catalog { opened.save_sites(next, fill) }
   text
-}
-
-// The files that the listed sites have now, by SITE/PATH.
-fn stored_files(
-  before: catalog.Catalog,
-  listed: Map<Text, List<ListedFile>>,
-) -> Map<Text, PlacedFile> {
-  var stored = Map<Text, PlacedFile>()
-  before.each_file((site, file, span) => {
-    if listed.has(site.name) {
-      stored["{site.name}/{file.path}"] = PlacedFile { size: file.size, span }
-    }
-  })
-
-  stored
 }
