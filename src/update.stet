@@ -1,7 +1,7 @@
 // The commands that change which sites a volume holds.
 import io
 import ./allocator { Allocator }
-import ./catalog { Block, Extent, PlacedFile }
+import ./catalog { Block, Catalog, Extent, PlacedFile }
 import ./revision { Incoming, Request }
 import ./sources { Cursor, FolderChanged, ListedFile, SiteFile }
 import ./space
@@ -37,7 +37,8 @@ pub fn update(image: Path, top: Path, is_dry_run: Bool) -> Text {
   listed = sources.list_sites(folder, opened.stat())
   var cursor = Cursor.new(folder)
   planned = plan_update(opened, listed, edit cursor)
-  text = carry_out(edit opened, planned.requests, planned.block_count, is_dry_run, write => {
+  next = revision.revised(opened.catalog, planned.requests, planned.block_count)
+  text = carry_out(edit opened, planned.requests, next, is_dry_run, write => {
     for file in planned.pending {
       cursor.reopen(file.listed, file.seen).copy_to(file.extent, write)
     }
@@ -98,10 +99,7 @@ fn keep_or_place(
 }
 
 // The files that the listed sites have now, by SITE/PATH.
-fn stored_files(
-  before: catalog.Catalog,
-  listed: Map<Text, List<ListedFile>>,
-) -> Map<Text, PlacedFile> {
+fn stored_files(before: Catalog, listed: Map<Text, List<ListedFile>>) -> Map<Text, PlacedFile> {
   var stored = Map<Text, PlacedFile>()
   before.each_file((site, file, span) => {
     if listed.has(site.name) {
@@ -139,14 +137,10 @@ pub fn remove(image: Path, names: [Text], should_wipe: Bool, is_dry_run: Bool) -
   ]
 
   var opened = if is_dry_run { volume.open_to_read(image) } else { volume.open_to_edit(image) }
-  given = Set.of(names).keys().sorted()
-  present = Set.of(opened.catalog.sites.map(site => site.name))
-  prove every name in given { names.has(name) }
-  missing = given.filter(name => not present.has(name))
-  if not missing.is_empty() { fail NoSuchSites { names: missing } }
-  requests = given.map(name => Request { name, files: none })
-  wiped = if should_wipe { wiped_line(opened, requests) } else { "" }
-  text = carry_out(edit opened, requests, opened.catalog.block_count, is_dry_run, _ => {}) + wiped
+  requests = removal_requests(opened.catalog, names)
+  next = revision.revised(opened.catalog, requests, opened.catalog.block_count)
+  wiped = if should_wipe { wiped_line(opened, next) } else { "" }
+  text = carry_out(edit opened, requests, next, is_dry_run, _ => {}) + wiped
   if is_dry_run { return text + dry_run_line }
 
   // This comes last, since until the removal is saved, a crash would bring the sites back.
@@ -157,43 +151,52 @@ pub fn remove(image: Path, names: [Text], should_wipe: Bool, is_dry_run: Bool) -
   text
 }
 
-// The report's line for a wipe that would follow these removals.
-fn wiped_line(opened: Volume, requests: [Request]) -> Text {
-  left = revision.revised(opened.catalog, requests, opened.catalog.block_count)
-  count = opened.count_nonzero(space.free_blocks(left.map, left.block_count))
+// Returns a request for each site, in order of name. It fails unless the volume has them all.
+fn removal_requests(before: Catalog, names: [Text]) -> List<Request> {
+  given = Set.of(names).keys().sorted()
+  present = Set.of(before.sites.map(site => site.name))
+  prove every name in given { names.has(name) }
+  missing = given.filter(name => not present.has(name))
+  if not missing.is_empty() { fail NoSuchSites { names: missing } }
+  given.map(name => Request { name, files: none })
+}
+
+// The report's line for a wipe that would follow the saving of `next`.
+fn wiped_line(opened: Volume, next: Catalog) -> Text {
+  count = opened.count_nonzero(space.free_blocks(next.map, next.block_count))
   "Wiped:        {count.with_noun("block", "blocks")}\n"
 }
 
+// Saves `next`, unless it's a dry run or nothing has changed, and returns the report.
 fn carry_out(
   edit opened: Volume,
   requests: [Request],
-  block_count: Size,
+  take next: Catalog,
   is_dry_run: Bool,
   fill: fn(fn(Block, [u8]) fails io.Error) fails io.Error | FolderChanged,
 ) -> Text {
-  proved require block_count >= opened.catalog.block_count
+  proved require next.is_sound() and next.block_count >= opened.catalog.block_count
 
   claim if is_dry_run { Volume.save_sites never called } except [fill]
-  claim before Volume.save_sites(target, next, _) {
-    revision.spares_other_sites(target.catalog, next, requests.map(request => request.name))
+  claim before Volume.save_sites(target, saved, _) {
+    target.catalog == old opened.catalog and saved == old next
   } except [fill]
 
-  claim if succeeds and not is_dry_run {
-    every site in opened.catalog.sites { revision.may_stay(site.name, requests) }
-  }
+  claim if succeeds and not is_dry_run { opened.catalog == old next }
 
   // The report is of the change from the volume's old catalog to the one that's saved.
-  claim before Volume.save_sites(target, next, _) {
-    last revision.report(was, reported, _) returned _ and was == target.catalog and reported == next
+  claim before Volume.save_sites(target, saved, _) {
+    last revision.report(was, reported, _) returned _
+      and was == target.catalog
+      and reported == saved
   } except [fill]
 
   claim if succeeds and not is_dry_run {
     last revision.report(was, reported, _) returned shown
       and result == shown
-      and (reported == was or last Volume.save_sites(_, next, _) returned _ and next == reported)
+      and (reported == was or last Volume.save_sites(_, saved, _) returned _ and saved == reported)
   } except [fill]
 
-  next = revision.revised(opened.catalog, requests, block_count)
   text = revision.report(opened.catalog, next, requests)
   if not is_dry_run and next != opened.catalog { opened.save_sites(next, fill) }
   text
