@@ -94,11 +94,11 @@ fn run(command: Command) {
     command is :update(_, _, asked) and is_dry_run == asked.dry_run
   }
 
-  claim before update.remove(_, names, should_wipe, is_dry_run) {
+  claim before update.remove(_, removal) {
     command is :remove(_, asked)
-      and names == asked.sites
-      and should_wipe == asked.wipe
-      and is_dry_run == asked.dry_run
+      and removal.names == asked.sites
+      and removal.should_wipe == asked.wipe
+      and removal.is_dry_run == asked.dry_run
   }
 
   match command {
@@ -108,8 +108,15 @@ fn run(command: Command) {
     :pack(image, sites) => pack.pack(sites.path(), image.path())
     :update(image, sites, options) =>
       io.write_stdout(update.update(image.path(), sites.path(), options.dry_run))
-    :remove(image, options) =>
-      io.write_stdout(update.remove(image.path(), options.sites, options.wipe, options.dry_run))
+    :remove(image, options) => {
+      removal = update.Removal {
+        names: options.sites,
+        should_wipe: options.wipe,
+        is_dry_run: options.dry_run,
+      }
+
+      io.write_stdout(update.remove(image.path(), removal))
+    }
     :generate(image, options) => sample.generate(image.path(), options.sites, options.seed)
     :status(image) => io.write_stdout(inspect.status(volume.open_to_read(image.path()).catalog))
     :list(image) => inspect.print_files(volume.open_to_read(image.path()).catalog)

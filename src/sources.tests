@@ -46,7 +46,7 @@ test "the calls for each file and folder stay few, however deep it lies" {
   if is_update { pack("sites", "v") }
   names = make_deep_site(depth, seed)
   earlier = count_lookups()
-  if is_update { _ = update.update("v", "sites", false) } else { pack("sites", "v") }
+  if is_update { _ = update.update("v", "sites") } else { pack("sites", "v") }
   expect count_lookups() - earlier <= 20 * (depth + names.size)
   expect stored.names() == names
 }
@@ -143,7 +143,7 @@ test "however files and folders move, a command that succeeds has stored every f
   customer = Customer { rng: random.new(seed), chance, moves_left: moves, goes_to_and_fro }
   customer.put_dates_back()
   with Fs = take customer {
-    if is_update { _ = update.update("v", "sites", false) } else { pack("sites", "v") }
+    if is_update { _ = update.update("v", "sites") } else { pack("sites", "v") }
   } catch e {
     expect "{e}".contains("\"sites")
     if is_update { expect stored.texts() == ["a/a/f"] } else { expect not Fs.files.has("v") }

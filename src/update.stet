@@ -20,7 +20,7 @@ data Pending { listed: ListedFile, seen: io.Stat, extent: Extent }
 data UpdatePlan { requests: List<Request>, pending: List<Pending>, block_count: Size }
 
 // Each folder in `top` adds or replaces a site. Returns the report.
-pub fn update(image: Path, top: Path, is_dry_run: Bool) -> Text {
+pub fn update(image: Path, top: Path, is_dry_run: Bool = false) -> Text {
   claim before Volume.save_sites(target, next, _) {
     last sources.list_sites(_, _) returned given
       and revision.spares_other_sites(target.catalog, next, given.keys())
@@ -110,21 +110,23 @@ fn stored_files(before: Catalog, listed: Map<Text, List<ListedFile>>) -> Map<Tex
   stored
 }
 
+pub data Removal { names: List<Text>, should_wipe: Bool = false, is_dry_run: Bool = false }
+
 // Returns the report.
-pub fn remove(image: Path, names: [Text], should_wipe: Bool, is_dry_run: Bool) -> Text {
+pub fn remove(image: Path, asked: Removal) -> Text {
   claim before Volume.save_sites(target, next, _) {
-    revision.spares_other_sites(target.catalog, next, names)
+    revision.spares_other_sites(target.catalog, next, asked.names)
   }
 
-  claim if is_dry_run {
+  claim if asked.is_dry_run {
     volume.open_to_edit never called and Volume.save_sites never called
   }
 
   // It wipes just when it's asked to, and only once the sites are gone.
-  claim if is_dry_run or not should_wipe { Volume.wipe never called }
-  claim if succeeds and should_wipe and not is_dry_run { Volume.wipe returned _ }
+  claim if asked.is_dry_run or not asked.should_wipe { Volume.wipe never called }
+  claim if succeeds and asked.should_wipe and not asked.is_dry_run { Volume.wipe returned _ }
   claim before Volume.wipe(target) {
-    every site in target.catalog.sites { not names.has(site.name) }
+    every site in target.catalog.sites { not asked.names.has(site.name) }
   }
 
   claim before Volume.save_sites(_, _, _) { Volume.wipe never called }
@@ -136,15 +138,20 @@ pub fn remove(image: Path, names: [Text], should_wipe: Bool, is_dry_run: Bool) -
     Volume.wipe,
   ]
 
-  var opened = if is_dry_run { volume.open_to_read(image) } else { volume.open_to_edit(image) }
-  requests = removal_requests(opened.catalog, names)
+  var opened = if asked.is_dry_run {
+    volume.open_to_read(image)
+  } else {
+    volume.open_to_edit(image)
+  }
+
+  requests = removal_requests(opened.catalog, asked.names)
   next = revision.revised(opened.catalog, requests, opened.catalog.block_count)
-  wiped = if should_wipe { wiped_line(opened, next) } else { "" }
-  text = carry_out(edit opened, requests, next, is_dry_run, _ => {}) + wiped
-  if is_dry_run { return text + dry_run_line }
+  wiped = if asked.should_wipe { wiped_line(opened, next) } else { "" }
+  text = carry_out(edit opened, requests, next, asked.is_dry_run, _ => {}) + wiped
+  if asked.is_dry_run { return text + dry_run_line }
 
   // This comes last, since until the removal is saved, a crash would bring the sites back.
-  if should_wipe {
+  if asked.should_wipe {
     opened.wipe() catch cause { fail UnfinishedWipe { cause } }
   }
 
@@ -155,7 +162,6 @@ pub fn remove(image: Path, names: [Text], should_wipe: Bool, is_dry_run: Bool) -
 fn removal_requests(before: Catalog, names: [Text]) -> List<Request> {
   given = Set.of(names).keys().sorted()
   present = Set.of(before.sites.map(site => site.name))
-  prove every name in given { names.has(name) }
   missing = given.filter(name => not present.has(name))
   if not missing.is_empty() { fail NoSuchSites { names: missing } }
   given.map(name => Request { name, files: none })

@@ -14,7 +14,7 @@ test "updating one site reads no other site's blocks" {
   pack.pack("sites", "v")
   Fs.files["new/b.ie/f"] = List.filled(block_size, u8(1))
   earlier = Disk.read_at.calls.size
-  _ = update("v", "new", false)
+  _ = update("v", "new")
 
   // The three blocks follow the two headers. Every other read starts before them or after them.
   starts = Disk.read_at.calls[earlier..].map(call => call.args.at / block_size - 2)
@@ -27,7 +27,7 @@ fn pack_two_customers() {
   Fs.files["sites/gone.ie/diary"] = copy "old secret".bytes
   pack.pack("sites", "v")
   Fs.files["sites/gone.ie/diary"] = copy "new secret".bytes
-  _ = update("v", "sites", false)
+  _ = update("v", "sites")
   _ = dedupe.dedupe("v", 8, 4096, false)
 }
 
@@ -39,7 +39,8 @@ test "a stopped wipe harms no site that's listed, and one that succeeds outlasts
   Disk.garbles_torn_writes = true
   if is_power_cut { Disk.power_loss_after = changes } else { Disk.failing_changes = [changes] }
   var is_done = true
-  _ = remove("v", ["gone.ie"], true, false) catch io.Error(_) | UnfinishedWipe(_) {
+  _ = remove("v", Removal { names: ["gone.ie"], should_wipe: true }) catch io.Error(_)
+      | UnfinishedWipe(_) {
     is_done = false
   }
 
@@ -49,7 +50,7 @@ test "a stopped wipe harms no site that's listed, and one that succeeds outlasts
   if is_power_cut { Disk.restart(seed) }
   if not is_done {
     names: List<Text> = if stored.files() == before { ["gone.ie"] } else { [] }
-    _ = remove("v", names, true, false)
+    _ = remove("v", Removal { names, should_wipe: true })
   }
 
   Disk.restart(seed)
