@@ -52,8 +52,7 @@ fn merged_once(
   min_run: MinRun,
 ) -> (List<Block>, Steps) {
   (all, kept) = find_versions(sites, before, labels)
-  var map = copy before
-  shared = runs.share(all, edit map, labels, min_run)
+  var (map, shared) = runs.share(all, copy before, labels, min_run)
   for version in all { version.share(edit map) }
   (map, Steps { kept, runs: shared })
 }

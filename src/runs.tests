@@ -22,10 +22,10 @@ fn pieced(target_size: Size, pieces: [Span], copies: Size) -> Example {
 // Returns how many runs each round shares. A round takes as long as the volume is large.
 fn runs_by_round(given: Example, min_run: MinRun) -> List<Size> {
   all = versions.group(lay_out(given.catalog.sites), given.catalog.map, given.labels)
-  var map = copy given.catalog.map, users = List.filled(map.size, u32(1)), counts = List<Size>()
-  names = windows.name(all.map(version => labels_of(version, map, given.labels)), min_run)
+  var search = Search.new(all, given.catalog.map, given.labels, min_run), counts = List<Size>()
+  names = search.window_names(all)
   loop {
-    shared = share_round(all, names, edit map, edit users, given.labels, min_run)
+    shared = search.share_round(all, names)
     if shared.is_empty() { return counts }
     counts.push(shared.size)
   }
