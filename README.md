@@ -1,74 +1,137 @@
 # runmerge
 
-An offline deduplicator for a simulated volume of hosted websites. It fingerprints the volume's
-4 KiB blocks, compares the bytes of those that match, and extends each match forward and backward
-into a run. It keeps the least fragmented copy, repoints the others where the saving is worth the
-extra extents, and reports what each site recovers. If the fingerprints don't fit in the memory
-allowance, it makes several passes over slices of the hash range, and gets the same result. Sites can
-be added, updated and removed, and new files go in the space that merges have freed. What a departed
-customer leaves behind can be wiped.
+A hosting reseller keeps hundreds of websites that are nearly the same, and so stores the same bytes
+many times over. runmerge finds those repeats, keeps one copy of each, and reports how much space each
+site recovers. Every file reads the same afterward. It leaves a repeat alone if sharing it would break
+a file into too many pieces for what it saves.
+
+It works on a simulated *volume*, which is one image file that holds all the sites in blocks of 4 KiB.
+You can pack real folders into a volume, merge it, and later update or remove its sites. Merging
+frees blocks for new files to use, and doesn't make the image file smaller.
 
 ## Try it
 
+Build the program, and move to an empty folder.
+
     stet build -o runmerge
+    PATH="$PWD:$PATH"
+    cd "$(mktemp -d)"
 
-    ./runmerge generate demo.img --sites 4
-    ./runmerge sums demo.img > before.txt
-    ./runmerge dedupe demo.img --memory 16K
-    ./runmerge sums demo.img | cmp - before.txt
+**Pack.** Make a folder for each of two sites, and pack them into a volume. They have the same script,
+and databases that only differ at the end.
 
-The report looks like this. The number of passes can vary, since each run has its own hash key.
+```sh
+mkdir -p sites/bakery.ie sites/florist.ie
+seq 20000 > sites/bakery.ie/app.js
+seq 20000 > sites/florist.ie/app.js
+(seq 50000 70000; echo scones) > sites/bakery.ie/shop.db
+(seq 50000 70000; echo tulips) > sites/florist.ie/shop.db
+runmerge pack hosting.img sites
+```
 
-    Site      Blocks  Freed  Recovered
-    site1.ie   3,550      0        0 B
-    site2.ie   4,032  2,733   10.7 MiB
-    site3.ie   4,001  2,890   11.3 MiB
-    site4.ie   3,761  2,880   11.3 MiB
-    Total     15,344  8,503   33.2 MiB
+**Merge.** This is the main job.
 
-    Free blocks:  0 -> 8,503
-    Extents:      2,287 -> 2,294
-    Repointed:    1,280 whole files, and runs in 14 more
-    Scanned:      7 passes, with a table of 16.0 KiB
+```sh
+runmerge dedupe hosting.img
+```
+
+```text
+Site        Blocks  Freed  Recovered
+bakery.ie       57      0        0 B
+florist.ie      57     56  224.0 KiB
+Total          114     56  224.0 KiB
+
+Free blocks:  0 -> 56
+Extents:      4 -> 5
+Repointed:    1 whole file, and runs in 1 more
+Scanned:      1 pass, with a table of 2.7 KiB
+```
+
+The florist now shares the bakery's whole script, and a *run* of 29 blocks of its database. An *extent*
+is a piece of a file whose blocks lie side by side. There's one more of those, since the florist's
+database is now in two pieces. The files still read as the originals do.
+
+```sh
+runmerge sums hosting.img | (cd sites && sha256sum -c)
+```
+
+```text
+bakery.ie/app.js: OK
+bakery.ie/shop.db: OK
+florist.ie/app.js: OK
+florist.ie/shop.db: OK
+```
+
+**Update.** Add one file and change another, and then bring the volume up to date.
+
+```sh
+echo "Closed on Mondays" > sites/bakery.ie/news.txt
+echo roses >> sites/florist.ie/shop.db
+runmerge update hosting.img sites
+```
+
+```text
+Site        Added  Changed  Removed  Kept  Written  Freed
+bakery.ie       1        0        0     2        1      0
+florist.ie      0        1        0     1       30      1
+Total           1        1        0     3       31      1
+
+Free blocks:  56 -> 26
+Extents:      5 -> 5
+All blocks:   114 -> 114
+```
+
+The first four columns count files, and the last two count blocks. An added or changed file is written
+in full, and shares nothing until the next merge.
+
+**Remove.** The florist leaves, and wants its data erased.
+
+```sh
+runmerge remove hosting.img florist.ie --wipe
+```
+
+```text
+Site        Added  Changed  Removed  Kept  Written  Freed
+florist.ie      0        0        2     0        0     30
+Total           0        0        2     0        0     30
+
+Free blocks:  26 -> 56
+Extents:      5 -> 3
+All blocks:   114 -> 114
+Wiped:        56 blocks
+```
+
+The last line counts the free blocks that held anything but zeros.
+
+## Commands
 
 | Command | What it does |
 |-|-|
-| `dedupe VOLUME` | Merges the volume in place |
-| &emsp;`--min-run BLOCKS` | The shortest partial-file match to share. The default is 8. Identical files are always shared |
-| &emsp;`--memory SIZE` | The most that the fingerprint table may take. The default is 64M |
-| &emsp;`--dry-run` | Reports, but changes nothing |
-| `update VOLUME SITES` | Adds a site for each folder in SITES, or replaces its files. Unchanged files keep their blocks |
-| `remove VOLUME SITE...` | Removes sites |
-| &emsp;`--wipe` | Also zeros every free block, and erases old records of names. No site need be named |
-| &emsp;`--dry-run` | For either command, reports but changes nothing. So `remove` can show what a site alone holds |
-| `generate VOLUME [--sites N] [--seed N]` | Makes up a volume. The default is 300 sites, in 3.8 GiB |
-| `pack VOLUME SITES` | Makes a volume from real files. Each folder in SITES is a site |
-| `status VOLUME` | Counts the used and free blocks |
-| `list VOLUME` | Lists each file's size and blocks |
-| `sums VOLUME` | Prints each file's SHA-256, in the form that `sha256sum -c` reads |
-| `cat VOLUME SITE/PATH` | Prints a file |
+| `pack VOLUME SITES` | It makes a volume from real files. Each folder in SITES is a site. |
+| `generate VOLUME [--sites N] [--seed N]` | It makes up a volume. The default is 300 sites, in 3.8 GiB. |
+| `dedupe VOLUME` | It merges the volume in place. |
+| &emsp;`--min-run BLOCKS` | This is the *minimum*, the shortest run to share. The default is 8. Identical files are always shared. |
+| &emsp;`--memory SIZE` | This is the *allowance*, the most that the table of blocks' fingerprints may take. The default is 64M. A smaller table may take more passes, and gets the same result. |
+| `update VOLUME SITES` | It adds a site for each folder in SITES, or replaces that site's files. Unchanged files keep their blocks. |
+| `remove VOLUME SITE...` | It removes sites. |
+| &emsp;`--wipe` | It also zeros every free block, and erases old records of names. No site need be named. |
+| `status VOLUME` | It counts the used and free blocks. |
+| `list VOLUME` | It lists each file's size and blocks. |
+| `sums VOLUME` | It prints each file's SHA-256, in the form that `sha256sum -c` reads. |
+| `cat VOLUME SITE/PATH` | It prints a file. |
 
-`update` and `remove` print this report. The first four columns count files, and the last two count
-blocks. What's written shares nothing until the next merge.
+With `--dry-run`, `dedupe`, `update` and `remove` print the same report and change nothing. So a dry run
+of `remove` shows what a site alone holds. A command exits with 1 if it fails, and with 2 for a wrong
+command line. NOTES.md has the finer rules and limits.
 
-    Site   Added  Changed  Removed  Kept  Written  Freed
-    b.ie       0        2        0     0        5      1
-    Total      0        2        0     0        5      1
+**Update from a snapshot or a quiet copy of the sites,** and pack from one too. If files or folders move
+meanwhile, each file that's there throughout is stored under one of its names. Where that's unsure, the
+command fails, names a folder that changed, and leaves the volume as it was. So one busy site can fail
+the update of them all, which is better than losing a file.
 
-    Free blocks:  12 -> 8
-    Extents:      9 -> 9
-    All blocks:   21 -> 21
-
-Without `--wipe`, a removed site's bytes and names stay in the image. With it, the report gains a line
-such as `Wiped:        1,204 blocks`, which counts the free blocks that held anything but zeros. The
-data is only sure to be erased once the command has succeeded. If it fails or is stopped after the sites
-are gone, finish it with `remove VOLUME --wipe`. It can't reach backups or snapshots of the image.
-
-If files or folders move while `update` or `pack` runs, each file that's there throughout is stored under
-one of its names. Where that's unsure, the command fails, names a folder that changed, and leaves the
-volume as it was.
-
-It exits with 1 if a command fails, and with 2 for a wrong command line. NOTES.md has the finer rules.
+**A removed site is only sure to be erased once `remove --wipe` has succeeded.** Without `--wipe`, its
+bytes and names stay in the image. If the command fails or is stopped after the sites are gone, finish
+it with `remove VOLUME --wipe`. A wipe can't reach backups or snapshots of the image.
 
 ## Speed and memory
 
