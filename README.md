@@ -157,114 +157,152 @@ Forty files with about 100 MiB of zeros each took 2 s to merge. That grows in st
 Wiping the 3.1 GiB that a merge frees among 300 sites took 2.7 s and 48 MiB, and a dry run 0.8 s. A
 second wipe takes as long as the first, since it writes every free block again.
 
-## What's proved
+## What's proved, and what's only tested
+
+In short, the proofs show that a merge can't change what a file holds, that an update or a removal
+spares the other sites, and that a wipe zeros every free block and no other. That a change survives a
+crash, that an update stores the right bytes, and that a merge finds anything to share are only tested.
+
+Each rule below is of one of three kinds.
+
+- A **proved** rule holds for every input.
+- A **checked** rule is checked by the program on every run. It's proved that the check is never
+  skipped, and that whatever passes it keeps the rule. That it always passes is only tested. If it
+  didn't, the command would stop, and the volume would read as before.
+- A **tested** rule has only been tried on examples, many of them drawn at random.
 
 A volume's *catalog* lists its sites and files, and holds the *map* of which blocks each file uses. A
-*header* at the start of the image says which catalog is the current one.
-
-Two gaps apply to all of the rules below:
+*header* at the start of the image says which catalog is the current one. Two gaps apply to every proof.
 
 - The proofs go by the program's own record of the current header and catalog, and so of which blocks
   are in use. That the image agrees with this record is only tested. That covers finding the catalog,
   making a new one current, and the order of writes and syncs that makes a change all or nothing.
 - Printing the reports, and which exit code a failure gets, are only tested.
 
-A rule that's marked *checked* is checked by the program on every run. What's proved is that the check
-is never skipped, and that whatever passes it keeps the rule. That it always passes is only tested.
-If it didn't, the command would stop, and the volume would read as before.
-
-**A dry run** of any command never opens the volume for writing. Only `dedupe`, `update` and `remove`
-write to a file, apart from making a new volume.
-
 ### Merging
 
-- **Bytes decide.** The scan takes two blocks to be equal only if they hold the same bytes in the
-  image, whatever their fingerprints are. This supposes that the disk gives the same bytes each time
-  that they're read.
-- **Files read the same** (checked). In a saved map, every part of every file points at a block that
-  was in use, and that holds the same bytes as its old one. A merge never writes to a block or cuts
-  one off.
-- **Whole files** (checked). A file is repointed whole only at a file of the same size, with the same
-  bytes.
-- **The minimum** (checked). Every other change to the map is a run of the minimum or more, which
-  lies in one file and matches another stretch of one file. So outside such matches, a file ends up
-  with its own blocks, or with those of an identical file.
-- **Extents** (checked). Each run frees at least one block. It also frees half the minimum for each
-  extent that it adds, counting all copies of its file. What identical files and other runs save
-  doesn't count toward that. The merge as a whole also frees half the minimum for each extent that it
-  adds. The counts of extents and of free blocks are exact.
-- **A second merge** with the same minimum changes nothing, if it's given the first one's scan. A real
-  second merge scans again, and that this makes no difference is only tested. So is that a merge
-  comes to an end.
-- **The saving.** The sites' savings add up to the rise in free blocks, and none is negative. The
-  report is of the change from the old map to the saved one. If a real run succeeds and saves nothing,
-  it reports no change. Which site gets each block is only tested.
-- **Saving a map.** The new catalog decodes to the same files, with the new map. Saving it leaves the
-  current catalog whole, and the current header too until a new one has been synced. Mending a damaged
-  header is only tested. Decoding a catalog never panics, whatever its bytes are.
-- **Runs.** A match is extended until it can't be made longer at either end, without leaving its
-  files or overlapping itself.
-- **Memory.** A merge makes one fingerprint table, which fits in the allowance that was asked for.
-  Adding a fingerprint takes no more memory, even when the table is full.
+These rules are **proved**.
+
+- **Bytes decide.** The scan takes two blocks to be equal only if they hold the same bytes, whatever
+  their fingerprints are. This supposes that the disk gives the same bytes each time that they're read.
+- **Runs are as long as they can be.** A match is extended until it can't be made longer at either end,
+  without leaving its files or overlapping itself.
+- **The savings add up** to the rise in free blocks, and no site's is negative. The report is of the
+  change from the old map to the saved one. If a real run succeeds and saves nothing, it reports no change.
+- **The table fits.** A merge makes one fingerprint table, which fits in the allowance that was asked
+  for. Adding a fingerprint takes no more memory, even when the table is full.
+- **Saving spares what's there.** A merge never writes to a block or cuts one off. It leaves the current
+  catalog whole, and the current header too until a new one has been synced. The new catalog decodes to
+  the same files, with the new map.
+- **A second merge changes nothing,** if it has the same minimum and is given the first one's scan.
+
+These rules are **checked**.
+
+- **Files read the same.** In a saved map, every part of every file points at a block that was in use,
+  and that holds the same bytes as its old one.
+- **Short matches are left alone.** A file is repointed whole only at a file of the same size, with the
+  same bytes. Every other change is a run of the minimum or more, which lies in one file and matches
+  another stretch of one file. Outside such runs, a file has its own blocks or an identical file's.
+- **Runs pay for their extents.** Each run frees at least one block, and half the minimum for each
+  extent that it adds, counting all copies of its file. What identical files and other runs save doesn't
+  count toward that. The whole merge also frees half the minimum for each extent that it adds. The
+  counts of extents and of free blocks are exact.
+
+These are only **tested**.
+
+- The scan finds every equal block at any allowance, even if fingerprints collide. Identical files are
+  always shared, and short matches can't crowd out a run. NOTES.md lists how a run can still be missed.
+- The right copy is kept, and the right runs are chosen. Generated volumes are compared with the rules
+  and with a plain model.
+- A real second merge, which scans again, changes nothing.
+- A merge comes to an end. It plans a file of many pieces in a few rounds, and long stretches of
+  repeating blocks in good time.
+- The report gives each block to the right site, and rightly counts each file as whole or under runs.
 
 ### Updating and removing
 
-- **Other sites.** In the catalog that's saved, every site that wasn't given has the same files as
-  before, on the same blocks.
-- **Nothing in use is overwritten** (checked). Apart from saving a header, no write touches a block
-  that's in use or the current catalog, and neither is ever cut off. A volume never loses blocks.
-- **Saving.** Each catalog that gets a header decodes to the old sites and map, or to the new ones.
-- **The totals** (checked). The rise in free blocks equals Freed, less Written, plus the rise in all
+These rules are **proved**.
+
+- **Other sites are spared.** In the catalog that's saved, every site that wasn't given has the same
+  files as before, on the same blocks.
+- **Only the old or the new is saved.** Each catalog that gets a header decodes to the old sites and
+  map, or to the new ones.
+
+These rules are **checked**.
+
+- **Nothing in use is overwritten.** Apart from saving a header, no write touches a block that's in use
+  or the current catalog, and neither is ever cut off. A volume never loses blocks.
+- **The totals add up.** The rise in free blocks equals Freed, less Written, plus the rise in all
   blocks. The report is of the change from the old catalog to the saved one. If a real run succeeds
-  and saves nothing, the catalog had no change to save. The counts of files, and which site gets each
-  block, are only tested.
+  and saves nothing, the catalog had no change to save.
+
+These are only **tested**.
+
+- An updated site reads as its folder did, the right files are kept, the others are put in the right
+  place, and a removed site is gone. The report counts the files rightly, and gives each block to the
+  right site. Drawn updates, removals and merges are compared with a plain model.
+- `update` and `pack` lose no file while files and folders are moved, they fail if one is replaced while
+  it's read, and deep folders cost them few calls.
+- An update reads no other site's blocks, and skips the volume itself. It leaves the volume as it was if
+  a file is unreadable or changes, the disk fills or the volume would reach 16 TiB.
 
 ### Wiping
 
+These rules are **proved**.
+
 - **Nothing is missed.** A wipe that succeeds has written zeros over every free block, and over the gap
-  before the current catalog. It has cut the image off where that catalog ends, and has then synced
-  it. That this leaves no old names, and outlasts a power cut, is only tested.
+  before the current catalog. It has cut the image off where that catalog ends, and has then synced it.
 - **Nothing in use is wiped.** A wipe doesn't overwrite or cut off a header, a block that's in use or
   the current catalog. This relies on the removal having reached the image first, which is only tested.
-- **When.** `remove` wipes only with `--wipe`, and never in a dry run. A real run with `--wipe` can't
-  succeed without wiping. The wipe comes after any saving, and goes by a catalog that has none of the
-  named sites.
-- **Advice.** Once its command line has been accepted, a `remove --wipe` that exits with an error code
-  has written its line of advice to standard error. A kill or a panic isn't covered. That the advice is
-  true, and that following it erases the site, is only tested.
+- **It wipes just when it's asked to.** `remove` wipes only with `--wipe`, and never in a dry run. A real
+  run with `--wipe` can't succeed without wiping. The wipe comes after any saving, and goes by a catalog
+  that has none of the named sites.
+- **A failure says how to finish.** Once its command line has been accepted, a `remove --wipe` that exits
+  with an error code has written its advice to standard error. A kill or a panic isn't covered.
 
-## What's only tested
+These are only **tested**.
 
-- That anything is shared. The scan finds every equal block at any allowance, even if fingerprints
-  collide, and identical files are always shared. Short matches can't crowd out a run, but NOTES.md
-  lists ways in which a worthwhile run can still be missed.
-- That a file of many pieces is planned in a few rounds, and long stretches of repeating blocks in
-  good time. No limit on a merge's time is proved.
-- Which copy is kept, and which runs are chosen. Generated volumes are checked against the rules and
-  against a plain model.
-- Which repointed files the report counts as whole, and which under runs.
-- That an updated site reads as its folder did, which files are kept, where the others are put, and
-  that a removed site is gone. Drawn updates, removals and merges are checked against a plain model.
-- That `update` and `pack` lose no file while files and folders are moved, that they fail if one is
-  replaced while it's read, and that deep folders cost them few calls.
-- The count of wiped blocks, which is checked against that model too.
-- That an update reads no other site's blocks, skips the volume itself, and leaves the volume as it
-  was if a file is unreadable or changes, the disk fills or the volume would reach 16 TiB.
-- A kill, a power cut or a failing disk at each step of a merge, an update, a removal or a wipe, and
-  commands that run at once. A power cut may garble the write that's in progress.
-- That `pack` stores each file's bytes, never replaces a file and keeps the volume private, and that
-  `cat` and `sums` read them through the map.
-- A header reads back as it was saved. Its spare stands in for a damaged one, and a damaged catalog
-  is refused.
-- The built program, on real files and on 100 sites (test/), and on 1,000 (slow/).
+- A wipe leaves no old names, and outlasts a power cut.
+- The advice is true, and following it erases the site.
+- The count of wiped blocks agrees with the plain model's.
+
+### Every command
+
+It's **proved** that a dry run never opens the volume for writing, and that only `dedupe`, `update` and
+`remove` write to a file, apart from making a new volume. Decoding a catalog never panics, whatever its
+bytes are.
+
+These are only **tested**.
+
+- A merge, an update, a removal or a wipe survives a kill, a power cut or a failing disk at each step,
+  and commands can run at once. A power cut may garble the write that's in progress. Those faults are
+  simulated. No real power cut, really full disk or volume near 16 TiB has been tried.
+- `pack` stores each file's bytes, never replaces a file and keeps the volume private. `cat` and `sums`
+  read those bytes through the map.
+- A header reads back as it was saved. Its spare stands in for a damaged one, which is then mended. A
+  damaged catalog is refused.
+- The built program works on real files, on the example above and on 100 sites (test/), and on 1,000
+  sites (slow/).
+
+To run it all but slow/, use `stet prove --thorough`, and then `stet test --thorough --scripts`.
 
 ## The code
 
-src/dedupe.stet is the place to start, and has the claims about a whole merge. It calls `survey`
-(with `fingerprints`) to label equal blocks, `plan` (with `versions`, `runs`, `windows` and `matches`) to propose
-a new map, `audit` to check that map, `steps` (with `ledger`) to check how it was reached, and `space`
-to count the saving. src/volume.stet describes the image file.
+All of it is in src/. main.stet reads the command line, and words the failures.
 
-src/update.stet has `update` and `remove`. They call `allocator` to place files, and `revision` for
-the new catalog and the report. `Volume.wipe`, in src/volume.stet, does the wiping.
-src/sources.stet lists and opens the sites' files, for `update` and `pack`.
+**Merging.** dedupe.stet is the place to start, and has the claims about a whole merge. It calls `survey`
+(with `fingerprints`) to label equal blocks, and `plan` (with `versions`, `runs`, `windows` and `matches`)
+to propose a new map. Then `audit` checks that map, `steps` (with `ledger`) checks how it was reached,
+and `space` counts the saving.
+
+**Updating and removing.** update.stet has both commands. `allocator` places the files, and `revision`
+works out the new catalog and the report. `sources` lists and reads the sites' files, for `update` and
+for `pack`. `wording` has what the reports share.
+
+**The volume.** catalog.stet says what a volume holds. volume.stet describes the image file, and creates
+and opens it. Its parts in volume/ are `header`, `reading`, `saving` and `wiping`. `sample` makes up a
+volume, and `inspect` has the commands that only read one.
+
+**The tests.** A module's own tests are in it or beside it. Those in commands/ run the whole program on
+a simulated machine, with a file for each subject and their helpers in main.tests. model.tests is the
+plain model of updating, removing and wiping, and examples.tests and stored.tests have more helpers.
