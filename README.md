@@ -159,9 +159,10 @@ second wipe takes as long as the first, since it writes every free block again.
 
 ## What's proved, and what's only tested
 
-In short, the proofs show that a merge can't change what a file holds, that an update or a removal
-spares the other sites, and that a wipe zeros every free block and no other. That a change survives a
-crash, that an update stores the right bytes, and that a merge finds anything to share are only tested.
+In short, and within the limits below, the proofs show that a merge can't change what a file holds, that
+an update or a removal spares the other sites, and that a wipe zeros every free block and no other. It's
+only tested that a change survives a crash, that an update stores the right bytes, and that a merge
+finds anything to share.
 
 Each rule below is of one of three kinds.
 
@@ -185,10 +186,11 @@ These rules are **proved**.
 
 - **Bytes decide.** The scan takes two blocks to be equal only if they hold the same bytes, whatever
   their fingerprints are. This supposes that the disk gives the same bytes each time that they're read.
-- **Runs are as long as they can be.** A match is extended until it can't be made longer at either end,
+- **Matches are fully extended.** A match is extended until it can't be made longer at either end,
   without leaving its files or overlapping itself.
 - **The savings add up** to the rise in free blocks, and no site's is negative. The report is of the
-  change from the old map to the saved one. If a real run succeeds and saves nothing, it reports no change.
+  change from the old map to the saved one. If a real run succeeds and saves nothing, it reports no
+  change.
 - **The table fits.** A merge makes one fingerprint table, which fits in the allowance that was asked
   for. Adding a fingerprint takes no more memory, even when the table is full.
 - **Saving spares what's there.** A merge never writes to a block or cuts one off. It leaves the current
@@ -291,9 +293,9 @@ To run it all but slow/, use `stet prove --thorough`, and then `stet test --thor
 All of it is in src/. main.stet reads the command line, and words the failures.
 
 **Merging.** dedupe.stet is the place to start, and has the claims about a whole merge. It calls `survey`
-(with `fingerprints`) to label equal blocks, and `plan` (with `versions`, `runs`, `windows` and `matches`)
-to propose a new map. Then `audit` checks that map, `steps` (with `ledger`) checks how it was reached,
-and `space` counts the saving.
+(with `fingerprints`) to label equal blocks, and `plan` (with `versions`, `runs`, `windows` and
+`matches`) to propose a new map. Then `audit` checks that map, `steps` (with `ledger`) checks how it was
+reached, and `space` counts the saving.
 
 **Updating and removing.** update.stet has both commands. `allocator` places the files, and `revision`
 works out the new catalog and the report. `sources` lists and reads the sites' files, for `update` and
