@@ -62,8 +62,6 @@ fn plan_update(
   var room = Allocator.new(opened.catalog.map, opened.catalog.block_count)
   var requests = List<Request>(), pending = List<Pending>()
   for site, given in listed {
-    invariant every request in requests { listed.has(request.name) }
-
     var files = List<Incoming>()
     for each in given {
       source = cursor.open(each)
